@@ -1,0 +1,56 @@
+// What a teacher's table says. The program has no relatives or rulings of its own.
+import ./exact { Fraction }
+
+pub type Count = Size where it >= 1
+
+pub data RuleTable { title: Text, relatives: List<Relative>, rules: List<Rule> }
+
+// A kind of relative that a family may have, such as "wife", and how many of them at most.
+pub data Relative { name: Text, limit: Count? = none }
+
+// The living relatives of one kind. A family is a list of these.
+pub data Member { name: Text, count: Count }
+
+pub data Rule {
+  id: Text,
+  named: List<Named>,
+  ruling: Ruling,
+  conditions: List<Condition> = [],
+  wording: Wording = Wording {},
+}
+
+// A relative whom a rule is about. One of weight 2 takes twice as much as one of weight 1.
+pub data Named { name: Text, weight: Count = 1 }
+
+pub type Ruling =
+  | excluded
+  | fixed(Fraction)  // Those named share this fraction of the estate.
+  | remainder  // They share what the fixed fractions leave.
+  | reduced  // If the total is above one, their fractions shrink in proportion.
+  | increased  // If it's below one, their fractions grow in proportion.
+  | surplus  // If it's below one, the rest goes to the one named, who is outside the family.
+  | refer  // The teacher decides the case.
+
+// The teacher's own words, for citing the rule.
+pub data Wording { who: Text = "", ruling: Text = "", condition: Text = "", source: Text = "" }
+
+// A test of how many of these relatives the family has between them.
+pub data Condition { names: List<Text>, bound: Bound }
+pub type Bound = at_least(Size) | at_most(Size) | exactly(Size)
+
+pub fn Condition.holds(self, family: [Member]) -> Bool {
+  count = family.filter(member => @names.has(member.name)).sum(member => member.count)
+  match @bound {
+    :at_least(n) => count >= n
+    :at_most(n) => count <= n
+    :exactly(n) => count == n
+  }
+}
+
+// Conditions look at the whole family, including those who are excluded. So no rule depends on
+// another, and their order doesn't matter.
+pub fn Rule.fits(self, family: [Member]) -> Bool {
+  @conditions.all(condition => condition.holds(family))
+}
+
+pub fn Rule.is_about(self, name: Str) -> Bool { @named.any(named => named.name == name) }
