@@ -1,0 +1,199 @@
+// Reads a teacher's table from text. README.md describes the format.
+import big { Nat }
+import unicode
+import ./exact { Fraction }
+import ./rules { Bound, Condition, Count, Named, Relative, Rule, RuleTable, Ruling, Wording }
+import ./vocabulary { Mistake, Vocabulary, weight_digits }
+
+// Has a line for each mistake. A table with any mistake isn't used at all, since leaving out one
+// rule could change a ruling.
+pub data InvalidTable { mistakes: List<Text> }
+
+// Each cell's words are separated by single spaces.
+data Row { line_number: Int, cells: List<Text> }
+
+type Reader {
+  title: Text? = none,
+  relatives: List<Relative> = [],
+  rules: Map<Text, Rule> = Map(),
+  names: Vocabulary,
+}
+
+pub fn parse(text: Str) -> RuleTable {
+  var reader = Reader { names: Vocabulary.new() }, mistakes = List<(Int, Text)>()
+
+  // Rules are read last, so that "everyone" includes a relative who is declared below them.
+  for row in split_rows(text).sorted_by(row => row.is_rule()) {
+    reader.read_row(row) catch e { mistakes.push((row.line_number, e.message)) }
+  }
+
+  if not mistakes.is_empty() {
+    fail InvalidTable {
+      mistakes: mistakes.sorted().map(((line, message)) => "line {line}: {message}"),
+    }
+  }
+
+  if reader.relatives.is_empty() {
+    fail InvalidTable { mistakes: ["the table has no relatives"] }
+  }
+
+  RuleTable {
+    title: reader.title else "The teacher's table",
+    relatives: reader.relatives,
+    rules: reader.rules.values(),
+  }
+}
+
+fn split_rows(text: Str) -> List<Row> {
+  var rows = List<Row>()
+  for index, line in text.lines() {
+    content = unicode.trim(line)
+    if content.is_empty() or content.starts_with("#") { continue }
+    cells = content.split('|').map(cell => unicode.words(cell).join(" "))
+    rows.push(Row { line_number: index + 1, cells })
+  }
+
+  rows
+}
+
+fn Row.is_rule(self) -> Bool { @cells is not ["title" | "relative" | "group", ..] }
+
+fn Reader.read_row(edit self, row: Row) {
+  match row.cells {
+    ["title", title] => {
+      if @title is not none { fail Mistake { message: "the table already has a title" } }
+      @title = title
+    }
+    ["title", ..] => fail Mistake { message: "write title | TEXT" }
+    ["relative", name] | ["relative", name, ""] => @add_relative(name, none)
+    ["relative", name, limit] => @add_relative(name, parse_limit(limit))
+    ["relative", ..] => fail Mistake { message: "write relative | NAME | at most NUMBER" }
+    ["group", name, members] => @names.add_group(name, members.split_text(","))
+    ["group", ..] => fail Mistake { message: "write group | NAME | RELATIVE, RELATIVE" }
+    [id, who, ruling, condition] => @add_rule(id, Wording { who, ruling, condition })
+    [id, who, ruling, condition, source] =>
+      @add_rule(id, Wording { who, ruling, condition, source })
+    else => fail Mistake { message: "write a rule as LABEL | WHO | RULING | WHEN | SOURCE" }
+  }
+}
+
+fn Reader.add_relative(edit self, name: Str, limit: Count?) {
+  @names.add_relative(name)
+  @relatives.push(Relative { name, limit })
+}
+
+fn Reader.add_rule(edit self, id: Str, take wording: Wording) {
+  key = unicode.name_key(id)
+  if key.is_empty() {
+    fail Mistake { message: "a rule needs a label, to be cited by" }
+  }
+
+  if @rules.has(key) { fail Mistake { message: "there's already a rule {id}" } }
+
+  ruling = parse_ruling(wording.ruling)
+  named = if ruling is :surplus { @parse_outsider(wording.who) } else { @parse_who(wording.who) }
+  if named.any(one => one.weight != 1) and ruling is not (:fixed(_) | :remainder) {
+    fail Mistake { message: "only a fraction or the remainder can be shared by weight" }
+  }
+
+  @rules[key] = Rule { id, named, ruling, conditions: @parse_when(wording.condition), wording }
+}
+
+fn parse_ruling(text: Str) -> Ruling {
+  match text {
+    "excluded" => :excluded
+    "remainder" => :remainder
+    "reduced" => :reduced
+    "increased" => :increased
+    "surplus" => :surplus
+    "refer" => :refer
+    else => :fixed(parse_fraction(text))
+  }
+}
+
+fn parse_fraction(text: Str) -> Fraction {
+  (above, below) = text.cut('/')
+  (some(numerator), some(denominator)) = (
+    Nat.parse_decimal(above.trim()),
+    Nat.parse_decimal((below else "1").trim()),
+  ) else {
+    rulings = "a fraction, excluded, remainder, reduced, increased, surplus or refer"
+    fail Mistake { message: "the ruling \"{text}\" should be {rulings}" }
+  }
+
+  if numerator.is_zero() or numerator.compare(denominator) > 0 {
+    fail Mistake { message: "a fraction has to be above 0, and no more than 1" }
+  }
+
+  Fraction.new(numerator, denominator)
+}
+
+// Reads a list such as "son x2, daughter".
+fn Reader.parse_who(self, text: Str) -> List<Named> {
+  var weights = Map<Text, Count>()
+  for item in text.split(',') {
+    (group, weight) = parse_weighted(item.trim())
+    for name in @names.relatives_in(group) {
+      if weights.get_or_insert(name, weight) != weight {
+        fail Mistake { message: "\"{name}\" is given two different weights" }
+      }
+    }
+  }
+
+  weights.map((name, weight) => Named { name, weight })
+}
+
+fn parse_weighted(item: Str) -> (Str, Count) {
+  if item.cut_last(' ') is (name, some(word)) and weight_digits(word) is some(digits) {
+    return (name, parse_count(digits))
+  }
+
+  (item, 1)
+}
+
+fn Reader.parse_outsider(self, name: Str) -> List<Named> {
+  if name.is_empty() or name.split(',').any(part => @names.has(part)) {
+    fail Mistake { message: "a surplus goes to someone outside the family, such as the treasury" }
+  }
+
+  [Named { name }]
+}
+
+// "and" separates conditions, and "or" joins the relatives that one condition counts.
+fn Reader.parse_when(self, text: Str) -> List<Condition> {
+  if text.is_empty() {
+    fail Mistake { message: "say when the rule applies, or write always" }
+  }
+
+  if text == "always" { return [] }
+  text.split_text(" and ").map(condition => {
+    (bound, counted) = parse_bound(condition)
+    Condition { names: @names.relatives_in_any(counted.split_text(" or ")), bound }
+  })
+}
+
+// Returns the bound that a condition starts with, and the rest of it.
+fn parse_bound(condition: Str) -> (Bound, Text) {
+  words = condition.words().list()
+  match words {
+    ["no", ..] => (:exactly(0), words[1..].join(" "))
+    ["exactly", n, ..] => (:exactly(parse_size(n)), words[2..].join(" "))
+    ["at", "least", n, ..] => (:at_least(parse_size(n)), words[3..].join(" "))
+    ["at", "most", n, ..] => (:at_most(parse_size(n)), words[3..].join(" "))
+    else => (:at_least(1), condition)
+  }
+}
+
+fn parse_limit(text: Str) -> Count {
+  parse_count(text.strip_prefix("at most ")
+    else fail Mistake { message: "write a limit as at most NUMBER" })
+}
+
+fn parse_count(digits: Str) -> Count {
+  Count.of(parse_size(digits)) else fail Mistake { message: "a limit or a weight can't be 0" }
+}
+
+fn parse_size(digits: Str) -> Size {
+  if digits.parse_digits(10) is some(number) and Size.of(number) is some(size) { return size }
+  fail Mistake { message: "\"{digits}\" isn't a number of people" }
+}

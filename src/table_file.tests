@@ -1,0 +1,91 @@
+import ./exact { nat }
+
+const declarations = """
+  relative | wife | at most 4
+  relative | son
+  relative | daughter
+  group | child | son, daughter
+  """
+
+fn read_rule(row: Str) -> Rule { parse("{declarations}\n{row}").rules[0] }
+
+fn mistakes_in(text: Str) -> List<Text> {
+  _ = parse(text) catch e { return e.mistakes }
+  []
+}
+
+test "a table may have comments, odd spaces and Windows line endings" {
+  read = parse("\u{feff}# Ours\r\ntitle | Kelas  2\r\n\r\nrelative|anak\u{a0}laki-laki |at most 9")
+  expect read.title == "Kelas 2"
+  expect read.relatives == [Relative { name: "anak laki-laki", limit: 9 }]
+}
+
+test "a rule keeps the teacher's words" {
+  expect read_rule("F1 | Wife | 1/8 | child | page 12") == Rule {
+    id: "F1",
+    named: [Named { name: "wife" }],
+    ruling: :fixed(Fraction.new(nat(1), nat(8))),
+    conditions: [Condition { names: ["son", "daughter"], bound: :at_least(1) }],
+    wording: Wording { who: "Wife", ruling: "1/8", condition: "child", source: "page 12" },
+  }
+}
+
+test "each kind of condition is read" {
+  when = "no son or wife and at least 2 daughter and at most 3 child and exactly 1 wife"
+  expect read_rule("E1 | son | excluded | {when}").conditions == [
+    Condition { names: ["son", "wife"], bound: :exactly(0) },
+    Condition { names: ["daughter"], bound: :at_least(2) },
+    Condition { names: ["son", "daughter"], bound: :at_most(3) },
+    Condition { names: ["wife"], bound: :exactly(1) },
+  ]
+}
+
+test "a rule may give weights, or name someone outside the family" {
+  expect read_rule("R1 | son x2, daughter | remainder | always").named
+    == [Named { name: "son", weight: 2 }, Named { name: "daughter" }]
+  expect read_rule("A1 | the treasury | surplus | always").named == [Named { name: "the treasury" }]
+}
+
+test "everyone includes a relative who is declared later" {
+  expect read_rule("A1 | everyone | reduced | always\nrelative | aunt").is_about("aunt")
+}
+
+test "a mistake is explained, with its line" {
+  (row, message) = each(
+    ("F1 | wife | 1/8", "write a rule as"),
+    ("F1 | wife | 1/8 |", "say when the rule applies"),
+    (" | wife | 1/8 | son", "a rule needs a label"),
+    ("F1 | wive | 1/8 | son", "there's no relative or group \"wive\""),
+    ("F1 | wife, | 1/8 | son", "a name is missing"),
+    ("F1 | wife | 1/8 | no", "a name is missing"),
+    ("F1 | wife | 1/8 | son or no daughter", "there's no relative or group \"no daughter\""),
+    ("F1 | wife | 1/8 | at least two son", "\"two\" isn't a number"),
+    ("F1 | wife | 1/8 | at most 9223372036854775807 son", "\"9223372036854775807\" isn't"),
+    ("F1 | wife | 0.5 | son", "the ruling \"0.5\" should be"),
+    ("F1 | wife | -1/2 | son", "the ruling \"-1/2\" should be"),
+    ("F1 | wife | 1/0 | son", "a fraction has to be"),
+    ("F1 | wife | 0/8 | son", "a fraction has to be"),
+    ("F1 | wife | 9/8 | son", "a fraction has to be"),
+    ("R1 | son x0 | remainder | son", "a limit or a weight can't be 0"),
+    ("R1 | son x2, child | remainder | son", "\"son\" is given two different weights"),
+    ("A1 | son x2 | reduced | always", "only a fraction or the remainder"),
+    ("A1 | wife | surplus | always", "a surplus goes to someone outside"),
+    ("relative | aunt | 4", "write a limit as"),
+    ("relative | Son", "there's already a relative"),
+    ("group | parent", "write group"),
+    ("title", "write title"),
+  )
+  expect mistakes_in("{declarations}\n{row}") is [only] and only.starts_with("line 5: {message}")
+}
+
+test "all of the mistakes are listed, in order" {
+  rows = "E1 | son | excluded | wife\ne1 | wife | excluded | son\ntitle | A\ntitle | B"
+  expect mistakes_in("{declarations}\n{rows}")
+    == ["line 6: there's already a rule e1", "line 8: the table already has a title"]
+  expect mistakes_in("") == ["the table has no relatives"]
+}
+
+test "no row makes the reader panic" (who: Text, ruling: Text, when: Text) {
+  _ = mistakes_in("{declarations}\nA | {who} | 1/2 | son\nB | son | {ruling} | son")
+  _ = mistakes_in("{declarations}\nC | son | 1/2 | {when}\nrelative | {who} | {when}")
+}
