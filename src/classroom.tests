@@ -1,0 +1,27 @@
+// Tables and families that the tests share.
+import ./rules { Member, Rule, RuleTable }
+import ./table_file
+
+const sample_bytes: [u8] = embed "../tables/sample.txt"
+pub const sample_text: Text = sample_bytes.utf8_lossy()
+pub const sample: RuleTable = read_table(sample_text)
+
+pub fn read_table(text: Str) -> RuleTable {
+  table_file.parse(text) catch e { panic("{e.mistakes.join("\n")}") }
+}
+
+// Reads rules about the relatives a, b and c.
+pub fn abc_rules(rows: [Str]) -> List<Rule> {
+  read_table("relative | a\nrelative | b\nrelative | c\n" + rows.join("\n")).rules
+}
+
+// Reads a family such as "wife, 2 son".
+pub fn family_of(text: Str) -> List<Member> {
+  text.split_text(", ").map(item => {
+    if item.cut(' ') is (digits, some(name)) and digits.to_int() is some(count) {
+      return Member { name, count }
+    }
+
+    Member { name: item, count: 1 }
+  })
+}

@@ -1,0 +1,34 @@
+// Step 1: who is excluded.
+import ./rules { Member, Rule }
+
+pub data Exclusion { name: Text, rule: Rule }
+
+pub fn excludes(rule: Rule, name: Str, family: [Member]) -> Bool {
+  rule.ruling is :excluded and rule.is_about(name) and rule.fits(family)
+}
+
+// If several rules exclude a relative, the first is cited.
+pub fn find(rules: [Rule], family: [Member]) -> List<Exclusion> {
+  // Every exclusion cites a rule of the table that excludes that relative from this family.
+  claim every exclusion in result {
+    rules.has(exclusion.rule) and excludes(exclusion.rule, exclusion.name, family)
+  }
+
+  // No exclusion is missed.
+  claim every member in family {
+    if rules.any(rule => excludes(rule, member.name, family)) { is_excluded(result, member.name) }
+  }
+
+  var exclusions = List<Exclusion>()
+  for member in family {
+    if rules.first_where(rule => excludes(rule, member.name, family)) is some(rule) {
+      exclusions.push(Exclusion { name: member.name, rule })
+    }
+  }
+
+  exclusions
+}
+
+pub fn is_excluded(exclusions: [Exclusion], name: Str) -> Bool {
+  exclusions.any(exclusion => exclusion.name == name)
+}
