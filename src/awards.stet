@@ -1,0 +1,92 @@
+// Step 2: who takes a fixed fraction, and who takes the remainder.
+import ./rules { Count, Member, Rule }
+
+// What one rule gives, and those in this family who share it.
+pub data Award { rule: Rule, takers: List<Taker> } where takers.size > 0
+pub data Taker { name: Text, count: Count, weight: Count }
+
+// Why the teacher has to say who takes what.
+pub type Referral = no_heirs | by_rule(Rule) | no_rule_for(List<Text>) | disagreement(Rule, Rule)
+
+pub fn Award.includes(self, name: Str) -> Bool { @takers.any(taker => taker.name == name) }
+
+// `heirs` are those of the family who aren't excluded.
+pub fn assign(rules: [Rule], family: [Member], heirs: [Member]) -> List<Award> {
+  // Every award comes from a rule that fits, and goes only to heirs whom that rule names.
+  claim if succeeds {
+    every award in result { is_founded(award, rules, family, heirs) }
+  }
+
+  claim if succeeds {
+    every award in result { award.rule.ruling is :fixed(_) | :remainder }
+  }
+
+  // No heir is left out.
+  claim if succeeds {
+    every heir in heirs { result.any(award => award.includes(heir.name)) }
+  }
+
+  if heirs.is_empty() { fail Referral.no_heirs }
+  fitting = distinct_awards(rules, family, heirs)
+  if fitting.first_where(award => award.rule.ruling is :refer) is some(referred) {
+    fail Referral.by_rule(referred.rule)
+  }
+
+  awards = fitting.filter(award => award.rule.ruling is :fixed(_) | :remainder)
+  for at, award in awards {
+    if awards[..at].first_where(earlier => compete(earlier, award)) is some(rival) {
+      fail Referral.disagreement(rival.rule, award.rule)
+    }
+  }
+
+  left_out = heirs.filter(heir => not awards.any(award => award.includes(heir.name)))
+  if not left_out.is_empty() { fail Referral.no_rule_for(left_out.map(heir => heir.name)) }
+  awards
+}
+
+// There's one remainder, and a relative has one fixed fraction, though they may have both.
+fn compete(a: Award, b: Award) -> Bool {
+  if a.rule.ruling is :remainder { return b.rule.ruling is :remainder }
+  b.rule.ruling is :fixed(_) and a.takers.any(taker => b.includes(taker.name))
+}
+
+pub spec fn is_founded(award: Award, rules: [Rule], family: [Member], heirs: [Member]) -> Bool {
+  rules.has(award.rule)
+    and award.rule.fits(family)
+    and every taker in award.takers { is_named_heir(taker, award.rule, heirs) }
+}
+
+pub spec fn is_named_heir(taker: Taker, rule: Rule, heirs: [Member]) -> Bool {
+  rule.is_about(taker.name)
+    and heirs.any(heir => heir.name == taker.name and heir.count == taker.count)
+}
+
+// Returns an award for each rule that fits the family and names one of `heirs`. Where several
+// rules come to the same thing, only the first is kept.
+pub fn distinct_awards(rules: [Rule], family: [Member], heirs: [Member]) -> List<Award> {
+  claim every award in result { is_founded(award, rules, family, heirs) }
+
+  var awards = List<Award>()
+  for rule in rules {
+    takers = takers_among(heirs, rule)
+    if takers.is_empty() or not rule.fits(family) { continue }
+    if awards.any(award => award.rule.ruling == rule.ruling and award.takers == takers) { continue }
+    awards.push(Award { rule, takers })
+  }
+
+  awards
+}
+
+// Weights are put in their lowest terms, so sons count double only beside a daughter.
+fn takers_among(heirs: [Member], rule: Rule) -> List<Taker> {
+  claim every taker in result { is_named_heir(taker, rule, heirs) }
+
+  var takers = List<Taker>(), factor = 0
+  for heir in heirs {
+    named = rule.named.first_where(one => one.name == heir.name) else continue
+    takers.push(Taker { name: heir.name, count: heir.count, weight: named.weight })
+    factor = factor.gcd(named.weight)
+  }
+
+  takers.map(taker => Taker { ..taker, weight: taker.weight / factor })
+}
