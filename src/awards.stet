@@ -1,4 +1,5 @@
 // Step 2: who takes a fixed fraction, and who takes the remainder.
+import ./exact { Fraction }
 import ./rules { Count, Member, Rule }
 
 // What one rule gives, and those in this family who share it.
@@ -9,6 +10,11 @@ pub data Taker { name: Text, count: Count, weight: Count }
 pub type Referral = no_heirs | by_rule(Rule) | no_rule_for(List<Text>) | disagreement(Rule, Rule)
 
 pub fn Award.includes(self, name: Str) -> Bool { @takers.any(taker => taker.name == name) }
+
+// Returns none unless the award is a fixed fraction.
+pub fn Award.fraction(self) -> Fraction? {
+  if @rule.ruling is :fixed(fraction) { fraction } else { none }
+}
 
 // `heirs` are those of the family who aren't excluded.
 pub fn assign(rules: [Rule], family: [Member], heirs: [Member]) -> List<Award> {

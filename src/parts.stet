@@ -1,0 +1,49 @@
+// An estate that's cut into equal parts, and step 3, which finds how many to start with.
+import big { Nat }
+import ./awards { Award }
+import ./exact { Fraction, least_common_multiple, nat }
+
+// Until it's adjusted, the portions may add up to more or less than the denominator.
+pub data Split { denominator: Nat, portions: List<Portion> } where not denominator.is_zero()
+pub data Portion { award: Award, parts: Nat }
+
+pub spec fn sum_of(portions: [Portion]) -> Int { portions.sum(portion => portion.parts.value()) }
+
+pub spec fn Split.is_whole(self) -> Bool { sum_of(@portions) == @denominator.value() }
+
+pub fn total(portions: [Portion]) -> Nat {
+  claim result.value() == sum_of(portions)
+
+  var sum = nat(0)
+  for portion in portions { sum = sum.add(portion.parts) }
+  sum
+}
+
+// Returns what fraction of the estate so many parts are.
+pub fn Split.fraction(self, parts: Nat) -> Fraction { Fraction.new(parts, @denominator) }
+
+// Puts the fixed fractions over their lowest common denominator. The remainder is what they leave,
+// which may be nothing.
+pub fn find_base(awards: [Award]) -> Split {
+  // A fixed portion is exactly its rule's fraction of the estate.
+  claim every portion in result.portions {
+    if portion.award.rule.ruling is :fixed(fraction) {
+      portion.parts.value() * fraction.denominator.value()
+        == fraction.numerator.value() * result.denominator.value()
+    }
+  }
+
+  claim result.portions.map(portion => portion.award) == awards
+
+  fractions = awards.filter_map(award => award.fraction())
+  denominator = least_common_multiple(fractions.map(fraction => fraction.denominator))
+  var taken = nat(0)
+  for fraction in fractions { taken = taken.add(fraction.parts_of(denominator)) }
+  left = denominator.checked_sub(taken) else nat(0)
+  portions = awards.map(award => {
+    parts = if award.fraction() is some(fraction) { fraction.parts_of(denominator) } else { left }
+    Portion { award, parts }
+  })
+
+  Split { denominator, portions }
+}
