@@ -11,6 +11,19 @@ pub spec fn sum_of(portions: [Portion]) -> Int { portions.sum(portion => portion
 
 pub spec fn Split.is_whole(self) -> Bool { sum_of(@portions) == @denominator.value() }
 
+pub spec fn Split.has_awards_of(self, other: Split) -> Bool {
+  @portions.size == other.portions.size
+    and every at, portion in @portions { portion.award == other.portions[at].award }
+}
+
+// Each award is the same fraction of the estate in both.
+pub spec fn Split.is_equivalent_to(self, other: Split) -> Bool {
+  @has_awards_of(other) and every at, portion in @portions {
+    portion.parts.value() * other.denominator.value()
+      == other.portions[at].parts.value() * @denominator.value()
+  }
+}
+
 pub fn total(portions: [Portion]) -> Nat {
   claim result.value() == sum_of(portions)
 

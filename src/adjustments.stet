@@ -1,0 +1,187 @@
+// Step 4: bringing a total that's above or below one to exactly one.
+import ./awards { Award, distinct_awards }
+import ./exact { divide, greatest_common_factor }
+import ./parts { Portion, Split, sum_of, total }
+import ./rules { Member, Rule }
+
+pub data Adjustment { rule: Rule, split: Split }
+
+// Why the teacher has to say how to adjust the total.
+pub type Referral =
+  | no_rule
+  | disagreement(Rule, Rule)
+  | divides_sharers(adjusting: Rule, shared: Rule)  // It names only some who share a fraction.
+  | leaves_nothing(Rule)  // Those whom it doesn't reduce already take the whole estate.
+
+// Returns none if the total is already one.
+pub fn adjust(rules: [Rule], family: [Member], base: Split) -> Adjustment? {
+  claim if base.is_whole() { succeeds and result is none } else { fails or result is not none }
+  claim if succeeds and result is some(adjustment) {
+    adjustment.split.is_whole() and is_called_for(adjustment.rule, rules, family, base)
+  }
+
+  // Nobody is dropped or added, except for the outsider who takes a surplus.
+  claim if succeeds and result is some(adjustment) { adjustment.follows_from(base) }
+
+  // Whoever the rule doesn't name keeps exactly the same fraction of the estate.
+  claim if succeeds and result is some(adjustment) {
+    spares_others(adjustment.rule, base, adjustment.split)
+  }
+
+  taken = total(base.portions)
+  if taken.compare(base.denominator) == 0 { return none }
+
+  chosen = choose(rules, family, base, is_above_one: taken.compare(base.denominator) > 0)
+  split = if chosen.rule.ruling is :surplus {
+    give_surplus(base, chosen)
+  } else {
+    in_lowest_terms(rescale(base, chosen.rule))
+  }
+
+  Adjustment { rule: chosen.rule, split }
+}
+
+// The rule is in the table, fits this family, and is for a total on this side of one.
+pub spec fn is_called_for(rule: Rule, rules: [Rule], family: [Member], base: Split) -> Bool {
+  rules.has(rule)
+    and rule.fits(family)
+    and if sum_of(base.portions) > base.denominator.value() {
+      rule.ruling is :reduced
+    } else {
+      rule.ruling is :increased | :surplus
+    }
+}
+
+pub spec fn Adjustment.follows_from(self, base: Split) -> Bool {
+  @split.portions.size >= base.portions.size and every at, portion in @split.portions {
+    if at < base.portions.size {
+      portion.award == base.portions[at].award
+    } else {
+      portion.award.rule == @rule and @rule.ruling is :surplus
+    }
+  }
+}
+
+pub spec fn spares_others(rule: Rule, base: Split, adjusted: Split) -> Bool {
+  adjusted.portions.size >= base.portions.size and every at, portion in base.portions {
+    is_rescaled(portion, rule)
+      or adjusted.portions[at].parts.value() * base.denominator.value()
+        == portion.parts.value() * adjusted.denominator.value()
+  }
+}
+
+fn choose(rules: [Rule], family: [Member], base: Split, is_above_one: Bool) -> Award {
+  claim if succeeds { rules.has(result.rule) and result.rule.fits(family) }
+  claim if succeeds and is_above_one { result.rule.ruling is :reduced }
+  claim if succeeds and not is_above_one { result.rule.ruling is :increased | :surplus }
+
+  fixed = base.portions.filter(portion => portion.award.rule.ruling is :fixed(_))
+  holders = family.filter(member => fixed.any(portion => portion.award.includes(member.name)))
+  fitting = distinct_awards(rules, family, holders)
+  choices = if is_above_one {
+    fitting.filter(award => award.rule.ruling is :reduced)
+  } else {
+    fitting.filter(award => award.rule.ruling is :increased) + surplus_awards(rules, family)
+  }
+
+  first = choices.first() else fail Referral.no_rule
+  if choices.get(1) is some(second) { fail Referral.disagreement(first.rule, second.rule) }
+  first
+}
+
+fn surplus_awards(rules: [Rule], family: [Member]) -> List<Award> {
+  claim every award in result {
+    rules.has(award.rule) and award.rule.fits(family) and award.rule.ruling is :surplus
+  }
+
+  surplus_rules = rules.filter(rule => rule.ruling is :surplus)
+  outsiders = Set.of(surplus_rules.flat_map(rule => rule.named.map(named => named.name)))
+  distinct_awards(surplus_rules, family, outsiders.map(name => Member { name, count: 1 }))
+}
+
+fn give_surplus(base: Split, award: Award) -> Split {
+  parts = base.denominator.checked_sub(total(base.portions)) else panic("the total is below one")
+  Split { ..base, portions: base.portions + [Portion { award, parts }] }
+}
+
+pub fn is_rescaled(portion: Portion, rule: Rule) -> Bool {
+  portion.award.rule.ruling is :fixed(_)
+    and portion.award.takers.any(taker => rule.is_about(taker.name))
+}
+
+// Those whom the rule doesn't name keep their fractions. Those whom it names share the rest, in
+// proportion to their parts.
+fn rescale(base: Split, rule: Rule) -> Split {
+  claim if succeeds { result.is_whole() and result.has_awards_of(base) }
+  claim if succeeds { spares_others(rule, base, result) }
+
+  rescaled = base.portions.filter(portion => is_rescaled(portion, rule))
+  for portion in rescaled {
+    if not portion.award.takers.all(taker => rule.is_about(taker.name)) {
+      fail Referral.divides_sharers(rule, portion.award.rule)
+    }
+  }
+
+  kept = total(base.portions.filter(portion => not is_rescaled(portion, rule)))
+  rest = base.denominator.checked_sub(kept) else fail Referral.leaves_nothing(rule)
+  if rest.is_zero() { fail Referral.leaves_nothing(rule) }
+
+  asked = total(rescaled)
+  portions = base.portions.map(portion => {
+    Portion {
+      ..portion,
+      parts: portion.parts.mul(if is_rescaled(portion, rule) { rest } else { asked }),
+    }
+  })
+
+  proof sum_when_scaled(
+    base.portions,
+    portions,
+    portion => is_rescaled(portion, rule),
+    rest.value(),
+    asked.value(),
+  )
+  Split { denominator: base.denominator.mul(asked), portions }
+}
+
+fn in_lowest_terms(split: Split) -> Split {
+  proved require split.is_whole()
+  claim result.is_whole() and result.is_equivalent_to(split)
+
+  factor = greatest_common_factor(split.portions.map(portion => portion.parts))
+  portions =
+    split.portions.map(portion => Portion { ..portion, parts: divide(portion.parts, factor) })
+  proof sum_when_scaled(portions, split.portions, _ => true, factor.value(), 0)
+  Split { denominator: divide(split.denominator, factor), portions }
+}
+
+// If some portions are multiplied by one number and the rest by another, so are their sums.
+proof fn sum_when_scaled(
+  before: [Portion],
+  after: [Portion],
+  is_chosen: fn(Portion) -> Bool,
+  chosen_by: Int,
+  others_by: Int,
+) {
+  require before.size == after.size
+  require every at, portion in before {
+    after[at].parts.value()
+      == portion.parts.value() * if is_chosen(portion) { chosen_by } else { others_by }
+  }
+
+  claim sum_of(after)
+    == sum_of(before.filter(is_chosen)) * chosen_by
+      + sum_of(before.filter(portion => not is_chosen(portion))) * others_by
+
+  if before.size > 0 {
+    last = before.size - 1
+    sum_when_scaled(before[..last], after[..last], is_chosen, chosen_by, others_by)
+    parts = before[last].parts.value()
+    prove sum_of(after) == sum_of(after[..last]) + after[last].parts.value()
+    prove sum_of(before.filter(is_chosen))
+      == sum_of(before[..last].filter(is_chosen)) + if is_chosen(before[last]) { parts } else { 0 }
+    prove sum_of(before.filter(portion => not is_chosen(portion)))
+      == sum_of(before[..last].filter(portion => not is_chosen(portion)))
+        + if is_chosen(before[last]) { 0 } else { parts }
+  }
+}
