@@ -57,7 +57,7 @@ pub spec fn Adjustment.follows_from(self, base: Split) -> Bool {
     if at < base.portions.size {
       portion.award == base.portions[at].award
     } else {
-      portion.award.rule == @rule and @rule.ruling is :surplus
+      @rule.ruling is :surplus and portion.award.takers.all(taker => @rule.is_about(taker.name))
     }
   }
 }
@@ -72,6 +72,7 @@ pub spec fn spares_others(rule: Rule, base: Split, adjusted: Split) -> Bool {
 
 fn choose(rules: [Rule], family: [Member], base: Split, is_above_one: Bool) -> Award {
   claim if succeeds { rules.has(result.rule) and result.rule.fits(family) }
+  claim if succeeds { result.takers.all(taker => result.rule.is_about(taker.name)) }
   claim if succeeds and is_above_one { result.rule.ruling is :reduced }
   claim if succeeds and not is_above_one { result.rule.ruling is :increased | :surplus }
 
@@ -91,7 +92,10 @@ fn choose(rules: [Rule], family: [Member], base: Split, is_above_one: Bool) -> A
 
 fn surplus_awards(rules: [Rule], family: [Member]) -> List<Award> {
   claim every award in result {
-    rules.has(award.rule) and award.rule.fits(family) and award.rule.ruling is :surplus
+    rules.has(award.rule)
+      and award.rule.fits(family)
+      and award.rule.ruling is :surplus
+      and award.takers.all(taker => award.rule.is_about(taker.name))
   }
 
   surplus_rules = rules.filter(rule => rule.ruling is :surplus)

@@ -1,0 +1,97 @@
+// Works one family's problem through, and keeps what each step found.
+import ./adjustments { Adjustment }
+import ./awards { Award }
+import ./division { Division, Enlargement, has_share }
+import ./exclusions { Exclusion, excludes, is_excluded }
+import ./parts { Split }
+import ./rules { Member, Rule }
+
+pub data Working { exclusions: List<Exclusion>, outcome: Outcome }
+
+// A case that's referred has the steps before the referral, and no shares.
+pub type Outcome =
+  | unassigned(awards.Referral)
+  | unadjusted(base: Split, adjustments.Referral)
+  | solved(Solution)
+
+pub data Solution {
+  base: Split,
+  adjustment: Adjustment?,
+  enlargement: Enlargement,
+  division: Division,
+}
+
+// The split that step 5 starts from.
+pub fn Solution.adjusted(self) -> Split { @adjustment?.split else @base }
+
+pub fn work_out(rules: [Rule], family: [Member]) -> Working {
+  // Every exclusion and adjustment cites a rule of the table that fits this family.
+  claim every exclusion in result.exclusions {
+    rules.has(exclusion.rule) and excludes(exclusion.rule, exclusion.name, family)
+  }
+
+  claim if result.outcome is :solved(solution) {
+    if solution.adjustment is some(adjustment) {
+      adjustments.is_called_for(adjustment.rule, rules, family, solution.base)
+    } else {
+      solution.base.is_whole()
+    }
+  }
+
+  // Nobody is quietly left out of a completed division.
+  claim if result.outcome is :solved(solution) {
+    every member in family {
+      is_excluded(result.exclusions, member.name)
+        or has_share(solution.division.shares, member.name)
+    }
+  }
+
+  // Someone who is excluded gets nothing. A table file can't give a surplus to a relative.
+  claim if result.outcome is :solved(solution) {
+    every exclusion in result.exclusions {
+      not has_share(solution.division.shares, exclusion.name)
+        or may_take_surplus(rules, exclusion.name)
+    }
+  }
+
+  excluded = exclusions.find(rules, family)
+  heirs = family.filter(member => not is_excluded(excluded, member.name))
+  assigned = awards.assign(rules, family, heirs) catch referral {
+    return Working { exclusions: excluded, outcome: :unassigned(referral) }
+  }
+
+  Working { exclusions: excluded, outcome: divide_estate(rules, family, assigned) }
+}
+
+spec fn may_take_surplus(rules: [Rule], name: Str) -> Bool {
+  rules.any(rule => rule.ruling is :surplus and rule.is_about(name))
+}
+
+fn divide_estate(rules: [Rule], family: [Member], assigned: [Award]) -> Outcome {
+  claim if result is :solved(solution) {
+    every name: Text {
+      may_take_surplus(rules, name)
+        or not has_share(solution.division.shares, name)
+        or assigned.any(award => award.includes(name))
+    }
+  }
+
+  claim if result is :solved(solution) {
+    every name: Text {
+      if assigned.any(award => award.includes(name)) { has_share(solution.division.shares, name) }
+    }
+  }
+
+  base = parts.find_base(assigned)
+  adjustment = adjustments.adjust(rules, family, base) catch referral {
+    return :unadjusted(base, referral)
+  }
+
+  enlargement = division.enlarge(adjustment?.split else base)
+  :solved(Solution {
+    base,
+    adjustment,
+    enlargement,
+    division: division.hand_out(enlargement.split),
+  })
+}

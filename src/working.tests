@@ -1,0 +1,68 @@
+// Problems from the textbooks, worked with the sample table.
+import ./classroom { abc_rules, family_of, sample }
+
+// Returns the denominator, and the parts for one person of each kind, in the family's order.
+fn answer(text: Str, rules: [Rule] = sample.rules) -> Text {
+  family = family_of(text)
+  :solved(solution) = work_out(rules, family).outcome else return "referred"
+  each_part: List<Text> = family.map(member => {
+    share = solution.division.shares.first_where(one => one.name == member.name) else return "-"
+    share.parts_each.decimal()
+  })
+
+  "{solution.division.denominator}: {each_part.join(" ")}"
+}
+
+test "problems with a remainder" {
+  expect answer("wife, father, mother, 2 son, daughter") == "120: 15 20 20 26 13"
+  expect answer("daughter, son's daughter, full sister, father's brother") == "6: 3 1 2 -"
+  expect answer("father, mother, 2 full brother") == "6: 5 1 -"
+}
+
+test "the two cases of Umar" {
+  expect answer("husband, father, mother") == "6: 3 2 1"
+  expect answer("wife, father, mother") == "4: 1 2 1"
+}
+
+test "al-dinariyya leaves the sister one dinar of 600" {
+  expect answer("wife, 2 daughter, mother, 12 full brother, full sister") == "600: 75 200 100 2 1"
+}
+
+test "totals above one, from al-mubahala to al-minbariyya" {
+  expect answer("husband, mother, full sister") == "8: 3 2 3"
+  expect answer("husband, mother, 2 full sister, 2 maternal sister") == "10: 3 1 2 1"
+  expect answer("3 wife, father's mother, mother's mother, 8 full sister, 4 maternal sister")
+    == "17: 1 1 1 1 1"
+  expect answer("wife, 2 daughter, father, mother") == "27: 3 8 4 4"
+}
+
+test "totals below one" {
+  expect answer("5 daughter") == "5: 1"
+  expect answer("wife, mother, 2 maternal brother") == "4: 1 1 1"
+  expect answer("4 wife, 9 daughter, father's mother, mother's mother") == "1440: 45 112 126 126"
+}
+
+test "cases that the sample leaves to the teacher" {
+  family = each(
+    "husband",
+    "husband, wife, son",
+    "wife, mother's brother",
+    "husband, mother, father's father, full sister",
+    "husband, mother, full brother, 2 maternal brother",
+  )
+  expect answer(family) == "referred"
+}
+
+test "a table with no rules decides nothing" { expect answer("son", []) == "referred" }
+
+test "relatives who exclude each other leave no heir" {
+  rules = abc_rules(["E1 | a | excluded | b", "E2 | b | excluded | a", "A | x | surplus | always"])
+  expect answer("a, b", rules) == "referred"
+}
+
+test "a denominator may be larger than 64 bits" {
+  rules =
+    abc_rules(["A | a | 1/1000000007 | a", "B | b | 1/1000000009 | b", "C | c | remainder | c"])
+  expect answer("a, b, 998244353 c", rules)
+    == "998244368971909710889394239: 998244361984199177 998244359987710471 1000000014000000047"
+}
