@@ -1,0 +1,179 @@
+// Compares the program with a plain model on random tables. The model gives each person a fraction
+// directly, with no base or parts, and shares no code with the program.
+import random
+import ./classroom { abc_rules, sample }
+import ./rules { Member }
+import ./working { work_out }
+
+const names = ["a", "b", "c"]
+
+type Kind = excluded | twelfths(Int) | remainder | reduced | increased | surplus | refer
+
+// A weight of 0 leaves that relative out. The row applies if there are `low` to `high` of
+// `counted`.
+type Row { kind: Kind, weights: List<Int>, counted: Size, low: Int, high: Int }
+
+type Ratio { over: Int, under: Int }
+
+fn ratio(over: Int, under: Int) -> Ratio {
+  Ratio { over: over / over.gcd(under), under: under / over.gcd(under) }
+}
+
+fn Ratio.plus(self, other: Ratio) -> Ratio {
+  ratio(@over * other.under + other.over * @under, @under * other.under)
+}
+
+// A row that applies, and what fraction of it goes to one person of each kind.
+type Grant { kind: Kind, cuts: List<Ratio> }
+
+fn Grant.twelfths(self) -> Int {
+  if @kind is :twelfths(n) { n } else { 0 }
+}
+
+fn Grant.reaches(self, who: Size) -> Bool { @cuts[who].over > 0 }
+
+fn grants(rows: [Row], counts: [Int]) -> List<Grant> {
+  var found = List<Grant>()
+  for row in rows {
+    weights = List.filled_by(3, who => if counts[who] > 0 { row.weights[who] } else { 0 })
+    heads = [0, 1, 2].sum(who => weights[who] * counts[who])
+    if heads > 0 {
+      found.push_unique(Grant { kind: row.kind, cuts: weights.map(weight => ratio(weight, heads)) })
+    }
+  }
+
+  found
+}
+
+// Returns what one a, one b, one c and the treasury get, or none if the case is for the teacher.
+fn model(all_rows: [Row], counts: [Int]) -> List<Ratio>? {
+  rows = all_rows.filter(row => row.low <= counts[row.counted] <= row.high)
+  heirs = List.filled_by(3, who => {
+    if rows.any(row => row.kind is :excluded and row.weights[who] > 0) { 0 } else { counts[who] }
+  })
+
+  given = grants(rows, heirs)
+  fixed = given.filter(grant => grant.kind is :twelfths(_))
+  rest = given.filter(grant => grant.kind is :remainder)
+  if heirs.sum() == 0 or rest.size > 1 or given.any(grant => grant.kind is :refer) { return none }
+  for who in 0..3 {
+    if fixed.count(grant => grant.reaches(who)) > 1 { return none }
+    if heirs[who] > 0 and not (fixed + rest).any(grant => grant.reaches(who)) { return none }
+  }
+
+  left = 12 - fixed.sum(grant => grant.twelfths())
+  var amounts =
+    fixed.map(grant => ratio(grant.twelfths(), 12)) + rest.map(_ => ratio(max(left, 0), 12))
+  var shares = List.filled(4, ratio(0, 1))
+  if left < 0 or (left > 0 and rest.is_empty()) {
+    holders = List.filled_by(3, who => if fixed.any(grant => grant.reaches(who)) { 1 } else { 0 })
+    wanted: Kind = if left < 0 { :reduced } else { :increased }
+    ways = grants(rows, holders).filter(grant => grant.kind == wanted)
+    if left > 0 and rows.any(row => row.kind is :surplus) {
+      if not ways.is_empty() { return none }
+      shares[3] = ratio(left, 12)
+    } else {
+      [way] = ways else return none
+      amounts = try spread(left, fixed, way) + rest.map(_ => ratio(0, 1))
+    }
+  }
+
+  for at, grant in fixed + rest {
+    for who, cut in grant.cuts {
+      shares[who] =
+        shares[who].plus(ratio(amounts[at].over * cut.over, amounts[at].under * cut.under))
+    }
+  }
+
+  shares
+}
+
+// Spreads a gain or a loss, in twelfths, over the fractions that `way` reaches.
+fn spread(gain: Int, fixed: [Grant], way: Grant) -> List<Ratio>? {
+  is_hit = fixed.map(grant => [0, 1, 2].any(who => grant.reaches(who) and way.reaches(who)))
+  var asked = 0
+  for at, grant in fixed {
+    if not is_hit[at] { continue }
+    if [0, 1, 2].any(who => grant.reaches(who) and not way.reaches(who)) { return none }
+    asked += grant.twelfths()
+  }
+
+  if asked + gain <= 0 { return none }
+  List.filled_by(fixed.size, at => {
+    ratio(fixed[at].twelfths() * if is_hit[at] { asked + gain } else { asked }, 12 * asked)
+  })
+}
+
+fn random_row(edit rng: random.Rng) -> Row {
+  kind: Kind = match rng.below(30) {
+    0 => :refer
+    1..=2 => :excluded
+    3..=6 => :remainder
+    7..=11 => :reduced
+    12..=15 => :increased
+    16..=17 => :surplus
+    else => :twelfths(1 + rng.below(12))
+  }
+
+  top_weight = if kind is :twelfths(_) | :remainder { 3 } else { 1 }
+  var weights = List.filled(3, 0)
+  for _ in 0..=rng.below(3) { weights[rng.below(3)] = 1 + rng.below(top_weight) }
+  Row { kind, weights, counted: rng.below(3), low: rng.below(2), high: 1 + rng.below(8) }
+}
+
+fn Row.written(self, label: Int) -> Text {
+  named = [0, 1, 2].filter(who => @weights[who] > 0).map(who => "{names[who]} x{@weights[who]}")
+  who: Text = if @kind is :surplus { "treasury" } else { named.join(", ") }
+  ruling = if @kind is :twelfths(n) { "{n}/12" } else { "{@kind}" }
+  "{label} | {who} | {ruling} | at least {@low} {names[@counted]} and at most {@high} {names[@counted]}"
+}
+
+// Returns how the problem ended.
+fn compare_with_model(rows: [Row], counts: [Int]) -> Text {
+  lines = List.filled_by(rows.size, at => rows[at].written(at))
+  rules = abc_rules([lines.join("\n")])
+  family = [0, 1, 2]
+    .filter(who => counts[who] > 0)
+    .map(who => Member { name: names[who], count: counts[who] })
+  :solved(solution) = work_out(rules, family).outcome else {
+    expect model(rows, counts) is none
+    return "referred"
+  }
+
+  denominator = solution.division.denominator.decimal().to_int() else panic("it's small")
+  fractions = ["a", "b", "c", "treasury"].map(name => {
+    share = solution.division.shares.first_where(one => one.name == name) else return ratio(0, 1)
+    ratio(share.parts_each.decimal().to_int() else panic("it's small"), denominator)
+  })
+
+  expect model(rows, counts) == fractions
+  solution.adjustment?.rule.wording.ruling else "unadjusted"
+}
+
+test "random tables give the model's shares, and its referrals" {
+  var rng = random.new(1), endings = Map<Text, Int>()
+  for _ in 0..10_000 {
+    rows = List.filled_by(2 + rng.below(5), _ => random_row(edit rng))
+    endings.increment(compare_with_model(rows, List.filled_by(3, _ => rng.below(4))))
+  }
+
+  for ending in ["referred", "unadjusted", "reduced", "increased", "surplus"] {
+    expect (endings.get(ending) else 0) >= 20
+  }
+}
+
+test "the sample table refers only the cases that it means to" {
+  var rng = random.new(2)
+  for _ in 0..10_000 {
+    rarity = 2 + rng.below(7)
+    family = sample.relatives.filter(_ => rng.below(rarity) == 0).map(relative => {
+      Member { name: relative.name, count: 1 + rng.below(relative.limit else 3) }
+    })
+
+    match work_out(sample.rules, family).outcome {
+      :solved(_) | :unassigned(:by_rule(_) | :no_rule_for(["mother's brother"])) => {}
+      :unassigned(_) => expect family.is_empty()
+      :unadjusted(_, _) => expect family is [Member { name: "husband" | "wife", .. }]
+    }
+  }
+}
