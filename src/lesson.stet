@@ -1,0 +1,265 @@
+// Writes a problem's working out step by step, as a student would on paper.
+import big { Nat }
+import ./adjustments { Adjustment, is_rescaled }
+import ./awards { Award }
+import ./division { Division, Share, heads, needed_multiplier }
+import ./entries { Entry, cite, list_in_words }
+import ./exact { Fraction, nat }
+import ./exclusions { Exclusion }
+import ./parts { Portion, Split, total }
+import ./rules { Count, Member, Rule }
+import ./working { Solution, Working, work_out }
+
+pub table Step | title: Str    | question: Str {
+  exclusions   | "Exclusions"  | "Who is excluded?"
+  fractions    | "Fractions"   | "Who takes a fraction, and who the remainder?"
+  base         | "Base"        | "What is the common denominator?"
+  adjustment   | "Adjustment"  | "Is the total above or below one?"
+  whole_parts  | "Whole parts" | "Does everyone have whole parts?"
+  shares       | "Shares"      | "What does each person get?"
+}
+
+pub fn Step.number(self) -> Int { Int(self) + 1 }
+
+pub type Lesson { pub readonly family: List<Member>, working: Working }
+
+pub fn Lesson.new(rules: [Rule], take family: List<Member>) -> Lesson {
+  Lesson { working: work_out(rules, family), family }
+}
+
+// Returns the step at which the case goes to the teacher, if it does.
+pub fn Lesson.referred_at(self) -> Step? {
+  match @working.outcome {
+    :unassigned(_) => if @family.is_empty() { none } else { :fractions }
+    :unadjusted(_, _) => :adjustment
+    :solved(_) => none
+  }
+}
+
+// A family with nobody in it has no entries.
+pub fn Lesson.entries(self, step: Step) -> List<Entry> {
+  if @family.is_empty() { return [] }
+  match (step, @working.outcome) {
+    (:exclusions, _) => explain_exclusions(@working.exclusions, @family)
+    (:fractions, :unassigned(referral)) => [entries.refer_assignment(referral, @family)]
+    (_, :unassigned(_)) => [not_reached(:fractions)]
+    (:fractions, :unadjusted(base, _) | :solved(Solution { base, .. })) =>
+      base.portions.map(portion => explain_award(portion.award, @family))
+    (:base, :unadjusted(base, _) | :solved(Solution { base, .. })) => explain_base(base)
+    (:adjustment, :unadjusted(base, referral)) => [
+      explain_total(base),
+      entries.refer_adjustment(referral, @family),
+    ]
+    (_, :unadjusted(_, _)) => [not_reached(:adjustment)]
+    (:adjustment, :solved(solution)) => explain_adjustment(solution, @family)
+    (:whole_parts, :solved(solution)) => explain_enlargement(solution)
+    (:shares, :solved(solution)) => explain_division(solution.division)
+  }
+}
+
+fn not_reached(referred_at: Step) -> Entry {
+  Entry {
+    subject: "Not reached",
+    finding: "the case went to the teacher at step {referred_at.number()}",
+  }
+}
+
+fn explain_exclusions(exclusions: [Exclusion], family: [Member]) -> List<Entry> {
+  if exclusions.is_empty() { return [Entry { subject: "Excluded", finding: "nobody" }] }
+  exclusions.map(exclusion => Entry {
+    subject: exclusion.name,
+    finding: "excluded by rule {exclusion.rule.id}",
+    reasons: [cite(exclusion.rule, family)],
+  })
+}
+
+fn explain_award(award: Award, family: [Member]) -> Entry {
+  amount: Text = award.fraction()?.text() else "the remainder"
+  sharing: Text = if award.takers.any(taker => taker.weight > 1) {
+    ", shared {award.takers.map(taker => "{taker.weight}").join(" : ")} a person"
+  } else if heads(award.takers) != nat(1) {
+    ", shared equally"
+  } else {
+    ""
+  }
+
+  Entry {
+    subject: list_in_words(award.takers.map(taker => taker.name)),
+    finding: "{amount}{sharing}, by rule {award.rule.id}",
+    reasons: [cite(award.rule, family)],
+  }
+}
+
+fn explain_base(base: Split) -> List<Entry> {
+  fixed = base.portions.filter(portion => portion.award.fraction() is not none)
+  denominators = fixed.filter_map(portion => portion.award.fraction()?.denominator.decimal())
+  reason: Text = match denominators.size {
+    0 => "There are no fixed fractions, so the estate starts as one part."
+    1 => "That's the denominator of the only fixed fraction."
+    else => "That's the least common multiple of {list_in_words(denominators)}."
+  }
+
+  heading = Entry { subject: "Base", finding: "{base.denominator}", reasons: [reason] }
+  [heading] + base.portions.map(portion => {
+    finding = match portion.award.fraction() {
+      some(fraction) => "{fraction} × {base.denominator} = {in_parts(portion.parts)}"
+      none if portion.parts.is_zero() => "nothing is left"
+      none => "{base.denominator} − {total(fixed)} = {in_parts(portion.parts)}"
+    }
+
+    Entry { subject: holders(portion), finding }
+  })
+}
+
+fn explain_total(base: Split) -> Entry {
+  taken = total(base.portions)
+  finding: Text = match taken.compare(base.denominator) {
+    0 => "exactly one, so nothing is adjusted"
+    1 => "{taken}/{base.denominator}, which is above one"
+    else => "{taken}/{base.denominator}, which is below one"
+  }
+
+  Entry {
+    subject: "Total",
+    finding,
+    reasons: ["The parts are {addition(base)}, out of {base.denominator}."],
+  }
+}
+
+fn explain_adjustment(solution: Solution, family: [Member]) -> List<Entry> {
+  base = solution.base
+  adjustment = solution.adjustment else return [explain_total(base)]
+  rule = adjustment.rule
+  reasons: List<Text> = [cite(rule, family)]
+  if adjustment.split.portions.get(base.portions.size) is some(surplus) {
+    finding = "the surplus of {in_parts(surplus.parts)}, by rule {rule.id}"
+    return [explain_total(base), Entry { subject: holders(surplus), finding, reasons }]
+  }
+
+  finding = "fractions are {rule.wording.ruling} in proportion, by rule {rule.id}"
+  [explain_total(base), Entry { subject: "Adjustment", finding, reasons }]
+    + explain_rescaling(base, adjustment)
+}
+
+fn explain_rescaling(base: Split, adjustment: Adjustment) -> List<Entry> {
+  Adjustment { rule, split } = adjustment
+  asked = total(base.portions.filter(portion => is_rescaled(portion, rule)))
+  given = total(split.portions.filter(portion => is_rescaled(portion, rule)))
+  of_the_rest: Text = if given == split.denominator {
+    ""
+  } else {
+    " of the other {split.fraction(given)}"
+  }
+
+  var written: List<Entry> = [Entry { subject: "New base", finding: "{split.denominator}" }]
+  for at, portion in base.portions {
+    fraction = portion.award.fraction() else continue
+    change = if is_rescaled(portion, rule) {
+      "{fraction} becomes {portion.parts}/{asked}{of_the_rest}"
+    } else {
+      "keeps {fraction}"
+    }
+
+    written.push(Entry {
+      subject: holders(portion),
+      finding: "{change}, or {in_parts(split.portions[at].parts)}",
+    })
+  }
+
+  written
+}
+
+fn explain_enlargement(solution: Solution) -> List<Entry> {
+  before = solution.adjusted()
+  after = solution.enlargement.split
+  multiplier = solution.enlargement.multiplier
+  needs = before.portions.map(needed_multiplier).filter(need => need != nat(1))
+  shared = before.portions.filter(
+    portion => heads(portion.award.takers) != nat(1) and not portion.parts.is_zero()
+  )
+  conclusion = if needs.is_empty() {
+    Entry {
+      subject: "Denominator",
+      finding: "stays at {before.denominator}, as everyone has whole parts",
+    }
+  } else {
+    var reasons: List<Text> = ["The parts are multiplied too, and become {addition(after)}."]
+    if needs.size > 1 {
+      reasons.insert(
+        0,
+        "{multiplier} is the least common multiple of {list_in_words(needs.map(need => need.decimal()))}.",
+      )
+    }
+
+    Entry {
+      subject: "Denominator",
+      finding: "{before.denominator} × {multiplier} = {after.denominator}",
+      reasons,
+    }
+  }
+
+  shared.map(explain_heads) + [conclusion]
+}
+
+fn explain_heads(portion: Portion) -> Entry {
+  takers = portion.award.takers
+  head_count = heads(takers)
+  need = needed_multiplier(portion)
+  var reasons = List<Text>()
+  if takers.size > 1 {
+    terms = takers.map(taker => times(taker.count, nat(taker.weight)))
+    reasons.push("The heads are {terms.join(" + ")} = {head_count}.")
+  }
+
+  if need == head_count {
+    reasons.push("{portion.parts} and {head_count} have no common factor.")
+  } else if need != nat(1) {
+    factor = head_count.gcd(portion.parts)
+    reasons.push("Both divide by {factor}, and {head_count} ÷ {factor} = {need}.")
+  }
+
+  verdict: Text = if need == nat(1) { "comes out whole" } else { "needs × {need}" }
+  Entry {
+    subject: holders(portion),
+    finding: "sharing {in_parts(portion.parts)} among {head_count} heads {verdict}",
+    reasons,
+  }
+}
+
+fn explain_division(division: Division) -> List<Entry> {
+  terms = division.shares.map(share => times(share.count, share.parts_each))
+  finding = "{terms.join(" + ")} = {in_parts(division.denominator)}, the whole estate"
+  division.shares.map(share => explain_share(share, division.denominator))
+    + [Entry { subject: "Total", finding }]
+}
+
+fn explain_share(share: Share, denominator: Nat) -> Entry {
+  fraction = Fraction.new(share.parts_each, denominator)
+  finding: Text = if share.parts_each.is_zero() {
+    "nothing, as no remainder is left"
+  } else if share.count == 1 {
+    "{fraction}, or {in_parts(share.parts_each)} of {denominator}"
+  } else {
+    "{fraction}, or {in_parts(share.parts_each)} of {denominator}, to each of {share.count}"
+  }
+
+  Entry { subject: share.name, finding }
+}
+
+// A relative may hold both a fixed fraction and the remainder, so the remainder is labeled.
+fn holders(portion: Portion) -> Text {
+  names = list_in_words(portion.award.takers.map(taker => taker.name))
+  if portion.award.rule.ruling is :remainder { "{names} (remainder)" } else { names }
+}
+
+fn in_parts(parts: Nat) -> Text {
+  if parts == nat(1) { "1 part" } else { "{parts} parts" }
+}
+
+fn times(count: Count, n: Nat) -> Text {
+  if count == 1 { "{n}" } else { "{count} × {n}" }
+}
+
+fn addition(split: Split) -> Text {
+  split.portions.map(portion => portion.parts.decimal()).join(" + ")
+}

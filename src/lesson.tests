@@ -1,0 +1,96 @@
+import ./classroom { abc_rules, family_of, sample }
+
+fn entries_of(family: Str, step: Step, rules: [Rule] = sample.rules) -> List<Entry> {
+  Lesson.new(rules, family_of(family)).entries(step)
+}
+
+fn headlines(family: Str, step: Step, rules: [Rule] = sample.rules) -> List<Text> {
+  entries_of(family, step, rules).map(entry => entry.headline())
+}
+
+test "a problem is written out from the exclusions to the shares" {
+  expect Step.all.flat_map(step => headlines("2 wife, mother, 2 son, daughter, full brother", step))
+    == [
+      "full brother: excluded by rule E6",
+      "wife: 1/8, shared equally, by rule F4",
+      "mother: 1/6, by rule F11",
+      "son and daughter: the remainder, shared 2 : 1 a person, by rule R1",
+      "Base: 24",
+      "wife: 1/8 × 24 = 3 parts",
+      "mother: 1/6 × 24 = 4 parts",
+      "son and daughter (remainder): 24 − 7 = 17 parts",
+      "Total: exactly one, so nothing is adjusted",
+      "wife: sharing 3 parts among 2 heads needs × 2",
+      "son and daughter (remainder): sharing 17 parts among 5 heads needs × 5",
+      "Denominator: 24 × 10 = 240",
+      "wife: 1/16, or 15 parts of 240, to each of 2",
+      "mother: 1/6, or 40 parts of 240",
+      "son: 17/60, or 68 parts of 240, to each of 2",
+      "daughter: 17/120, or 34 parts of 240",
+      "Total: 2 × 15 + 40 + 2 × 68 + 34 = 240 parts, the whole estate",
+    ]
+}
+
+test "an exclusion and an adjustment each quote their rule" {
+  expect entries_of("2 son, son's son", :exclusions)[0].reasons
+    == ["Rule E1: son's son, son's daughter — excluded when son. This family has son (2)."]
+  expect entries_of("husband, 2 full sister", :adjustment)[1].reasons
+    == ["Rule A1: everyone — reduced ('awl)."]
+}
+
+test "a reduction shows each fraction before and after" {
+  expect headlines("husband, 2 full sister, brother's son", :adjustment) == [
+    "Total: 7/6, which is above one",
+    "Adjustment: fractions are reduced in proportion, by rule A1",
+    "New base: 7",
+    "husband: 1/2 becomes 3/7, or 3 parts",
+    "full sister: 2/3 becomes 4/7, or 4 parts",
+  ]
+}
+
+test "an increase shows who keeps their fraction" {
+  expect headlines("wife, daughter, mother", :adjustment) == [
+    "Total: 19/24, which is below one",
+    "Adjustment: fractions are increased in proportion, by rule A2",
+    "New base: 32",
+    "wife: keeps 1/8, or 4 parts",
+    "daughter: 1/2 becomes 12/16 of the other 7/8, or 21 parts",
+    "mother: 1/6 becomes 4/16 of the other 7/8, or 7 parts",
+  ]
+}
+
+test "a surplus cites its rule, and is one of the shares" {
+  rules = abc_rules(["F | a | 1/4 | always", "A | treasury | surplus | always"])
+  surplus = entries_of("a", :adjustment, rules)[1]
+  expect surplus.headline() == "treasury: the surplus of 3 parts, by rule A"
+  expect surplus.reasons == ["Rule A: treasury — surplus."]
+  expect headlines("a", :shares, rules)[1] == "treasury: 3/4, or 3 parts of 4"
+}
+
+test "the multiplier is explained" {
+  expect entries_of("4 wife, 6 daughter, full sister", :whole_parts)
+      .flat_map(entry => entry.reasons)
+    == [
+      "3 and 4 have no common factor.",
+      "Both divide by 2, and 6 ÷ 2 = 3.",
+      "12 is the least common multiple of 4 and 3.",
+      "The parts are multiplied too, and become 36 + 192 + 60.",
+    ]
+}
+
+test "a taker of the remainder is told why there's nothing" {
+  family = "husband, full sister, brother's son"
+  expect headlines(family, :base).has("brother's son (remainder): nothing is left")
+  expect headlines(family, :shares).has("brother's son: nothing, as no remainder is left")
+}
+
+test "a referred case is worked as far as the table goes, and no further" {
+  expect headlines("wife", :base) == ["Base: 4", "wife: 1/4 × 4 = 1 part"]
+  expect entries_of("wife", :adjustment)[1].is_referral
+  expect headlines("wife", each(:whole_parts, :shares))
+    == ["Not reached: the case went to the teacher at step 4"]
+  expect headlines("mother's brother", :fractions)
+    == ["Ask the teacher: the table doesn't cover mother's brother"]
+  expect headlines("mother's brother", :shares)
+    == ["Not reached: the case went to the teacher at step 2"]
+}
