@@ -1,4 +1,5 @@
 // The invented family, and the step that the student is on. This knows nothing about the screen.
+import ./changes { Marked, has_changed }
 import ./lesson { Lesson, Step }
 import ./rules { Member, Relative, RuleTable }
 
@@ -11,7 +12,8 @@ pub type App {
   pub readonly rule_table: Frozen<RuleTable>,
   pub readonly tallies: List<Tally>,
   pub readonly lesson: Lesson,
-  pub readonly notice: Text = "",  // What the last edit of the family did.
+  pub readonly previous: Lesson? = none,  // The lesson before the last edit, to compare with.
+  pub readonly notice: Text = "",         // What the last edit of the family did.
   pub step: Step = :exclusions,
   pub selected: Size = 0,  // A position in `tallies`.
 }
@@ -28,6 +30,7 @@ pub fn App.add_selected(edit self) {
   tally = @tallies[@selected]
   if tally.is_full() {
     @notice = "Can't add {tally.relative.name}: the table allows at most {tally.count}."
+    @previous = none
     return
   }
 
@@ -50,8 +53,22 @@ pub fn App.start_over(edit self) {
 fn App.rework(edit self, notice: Str) {
   present = @tallies.filter(tally => tally.count > 0)
   family = present.map(tally => Member { name: tally.relative.name, count: tally.count })
+  @previous = if family.is_empty() or @lesson.family.is_empty() { none } else { @lesson }
   @lesson = Lesson.new(@rule_table.rules, family)
   @notice = notice
+}
+
+// Returns a step's entries, marked with how the last edit changed them.
+pub fn App.marked_entries(self, step: Step) -> List<Marked> {
+  marked = changes.mark((@previous else @lesson).entries(step), @lesson.entries(step))
+
+  // Beside a referral, the last family's shares could be mistaken for a ruling on this one.
+  is_undecided = @lesson.referred_at() is some(referred) and step.number() >= referred.number()
+  if is_undecided { marked.filter(one => one.change is not :gone) } else { marked }
+}
+
+pub fn App.changed_steps(self) -> List<Step> {
+  Step.all.filter(step => has_changed(@marked_entries(step)))
 }
 
 pub fn App.next_step(edit self) { @step = Step.all.get(Int(@step) + 1) else @step }

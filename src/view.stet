@@ -3,11 +3,13 @@ import unicode
 import extra/term_ui as ui
 import extra/tui { Run, Style }
 import ./app { App, Tally }
-import ./entries { Entry, with_count }
+import ./changes { Change, Marked }
+import ./entries { list_in_words, with_count }
 import ./lesson { Step }
 
 const bold = Style { bold: true }
 const dim = Style { dim: true }
+const change_style = Style { color: :yellow, bold: true }
 const referral_style = Style { color: :red, bold: true }
 
 const key_help = "↑↓ relative  + add  - remove  ←→ step  PgDn more  n new  q quit"
@@ -55,9 +57,13 @@ fn scroll_with_page_keys(name: Str, rows: Int) {
 }
 
 fn step_strip(app: App) {
-  ui.styled_text(Step.all.map(step => Run {
-    text: " {step.number()} {step.title} ",
-    style: Style { reverse: step == app.step },
+  changed = app.changed_steps()
+  ui.styled_text(Step.all.map(step => {
+    (mark, style) = if changed.has(step) { ("*", change_style) } else { (" ", Style {}) }
+    Run {
+      text: " {step.number()} {step.title}{mark}",
+      style: Style { ..style, reverse: step == app.step },
+    }
   }))
 }
 
@@ -84,19 +90,35 @@ fn step_panel(app: App) {
         ui.text("Someone has died. Who is left? Choose a relative with ↑ and ↓, and press +.")
       }
 
-      for entry in app.lesson.entries(app.step) { entry_rows(entry) }
+      for marked in app.marked_entries(app.step) { entry_rows(marked) }
     })
   })
 }
 
-fn entry_rows(entry: Entry) {
-  subject = Run {
-    text: "{entry.subject}: ",
-    style: if entry.is_referral { referral_style } else { bold },
-  }
+// Changes have signs as well as a color, for terminals that have none.
+table margin_sign(change: Change) -> Str {
+  :same        => ""
+  :added       => "+"
+  :replaces(_) => "*"
+  :gone        => "-"
+}
 
-  ui.styled_text([subject, Run { text: entry.finding }])
-  for reason in entry.reasons { indented(reason, Style { color: :cyan }) }
+fn entry_rows(marked: Marked) {
+  Marked { entry, change } = marked
+  ui.row(() => {
+    ui.label(margin_sign(change), style: change_style, width: :fixed(2))
+    ui.column(width: :fill, () => {
+      if change is :gone { return ui.text("No longer: {entry.headline()}", style: dim) }
+      subject = Run {
+        text: "{entry.subject}: ",
+        style: if entry.is_referral { referral_style } else { bold },
+      }
+
+      ui.styled_text([subject, Run { text: entry.finding }])
+      if change is :replaces(earlier) { indented("Was: {earlier}", dim) }
+      for reason in entry.reasons { indented(reason, Style { color: :cyan }) }
+    })
+  })
 }
 
 fn indented(text: Str, style: Style) {
@@ -109,6 +131,14 @@ fn indented(text: Str, style: Style) {
 fn status_lines(app: App) {
   ui.label("Family: {app.lesson.family.map(with_count).join(", ")}")
   var runs: List<Run> = [Run { text: app.notice }]
+  changed = app.changed_steps().map(step => "{step.number()}")
+  if not changed.is_empty() {
+    noun = if changed.size == 1 { "Step" } else { "Steps" }
+    runs.push(Run { text: " {noun} {list_in_words(changed)} changed.", style: change_style })
+  } else if app.previous is not none {
+    runs.push(Run { text: " No step changed." })
+  }
+
   if app.lesson.referred_at() is some(step) {
     runs.push(Run { text: " Ask the teacher: see step {step.number()}.", style: referral_style })
   }

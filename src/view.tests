@@ -57,6 +57,38 @@ test "a referral is announced at every step" {
   expect screen_after("+{each(1..=6)}").contains("Ask the teacher: see step 4.")
 }
 
+test "adding a relative shows which steps changed, and how" {
+  screen = screen_after(adding("wife, full brother, son") + "2")
+  expect screen.contains(
+    "1 Exclusions* 2 Fractions* 3 Base* 4 Adjustment  5 Whole parts* 6 Shares*"
+  )
+  expect screen.contains("Added son. Steps 1, 2, 3, 5 and 6 changed.")
+  expect screen.contains("* wife: 1/8, by rule F4") and screen.contains("Was: 1/4, by rule F3")
+  expect screen.contains("+ son: the remainder")
+  expect screen.contains("- No longer: full brother: the remainder")
+}
+
+test "an excluded relative may change one step, or none, or the mother's share" {
+  expect screen_after(adding("son, full brother")).contains("Step 1 changed.")
+  expect screen_after(adding("son, full brother") + "+").contains("No step changed.")
+  expect screen_after(adding("father, mother, full brother") + "+")
+    .contains("Steps 2, 3, 5 and 6 changed.")
+}
+
+test "removing a relative is compared too" {
+  expect screen_after(adding("wife, son, son") + "-")
+    .contains("Removed son. Steps 2, 5 and 6 changed.")
+}
+
+test "a relative who is refused changes nothing" {
+  expect not screen_after(adding("son, mother, mother")).contains("changed")
+}
+
+test "a referred case doesn't show the last family's shares" {
+  screen = screen_after(adding("wife, full sister, father's father") + "{each(2..=6)}")
+  expect screen.contains("Steps 2, 3, 4, 5 and 6 changed.") and not screen.contains("/")
+}
+
 test "n starts a new family" { expect screen_after("+6n") == screen_after("") }
 
 test "a long step scrolls" {
