@@ -15,6 +15,7 @@ pub type App {
   pub readonly previous: Lesson? = none,  // The lesson before the last edit, to compare with.
   pub readonly notice: Text = "",         // What the last edit of the family did.
   pub step: Step = :exclusions,
+  pub is_reading_table: Bool = false,
   pub selected: Size = 0,  // A position in `tallies`.
 }
 

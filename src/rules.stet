@@ -3,10 +3,18 @@ import ./exact { Fraction }
 
 pub type Count = Size where it >= 1
 
-pub data RuleTable { title: Text, relatives: List<Relative>, rules: List<Rule> }
+pub data RuleTable {
+  title: Text,
+  relatives: List<Relative>,
+  groups: List<Group>,
+  rules: List<Rule>,
+}
 
 // A kind of relative that a family may have, such as "wife", and how many of them at most.
 pub data Relative { name: Text, limit: Count? = none }
+
+// A name for several kinds of relative, such as "descendant".
+pub data Group { name: Text, relatives: List<Text> }
 
 // The living relatives of one kind. A family is a list of these.
 pub data Member { name: Text, count: Count }

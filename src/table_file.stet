@@ -2,7 +2,7 @@
 import big { Nat }
 import unicode
 import ./exact { Fraction }
-import ./rules { Bound, Condition, Count, Named, Relative, Rule, RuleTable, Ruling, Wording }
+import ./rules { Bound, Condition, Count, Group, Named, Relative, Rule, RuleTable, Ruling, Wording }
 import ./vocabulary { Mistake, Vocabulary, weight_digits }
 
 // Has a line for each mistake. A table with any mistake isn't used at all, since leaving out one
@@ -15,6 +15,7 @@ data Row { line_number: Int, cells: List<Text> }
 type Reader {
   title: Text? = none,
   relatives: List<Relative> = [],
+  groups: List<Group> = [],
   rules: Map<Text, Rule> = Map(),
   names: Vocabulary,
 }
@@ -40,6 +41,7 @@ pub fn parse(text: Str) -> RuleTable {
   RuleTable {
     title: reader.title else "The teacher's table",
     relatives: reader.relatives,
+    groups: reader.groups,
     rules: reader.rules.values(),
   }
 }
@@ -68,7 +70,7 @@ fn Reader.read_row(edit self, row: Row) {
     ["relative", name] | ["relative", name, ""] => @add_relative(name, none)
     ["relative", name, limit] => @add_relative(name, parse_limit(limit))
     ["relative", ..] => fail Mistake { message: "write relative | NAME | at most NUMBER" }
-    ["group", name, members] => @names.add_group(name, members.split_text(","))
+    ["group", name, members] => @add_group(name, members.split_text(","))
     ["group", ..] => fail Mistake { message: "write group | NAME | RELATIVE, RELATIVE" }
     [id, who, ruling, condition] => @add_rule(id, Wording { who, ruling, condition })
     [id, who, ruling, condition, source] =>
@@ -80,6 +82,11 @@ fn Reader.read_row(edit self, row: Row) {
 fn Reader.add_relative(edit self, name: Str, limit: Count?) {
   @names.add_relative(name)
   @relatives.push(Relative { name, limit })
+}
+
+fn Reader.add_group(edit self, name: Str, members: [Str]) {
+  @names.add_group(name, members)
+  @groups.push(Group { name, relatives: @names.relatives_in(name) })
 }
 
 fn Reader.add_rule(edit self, id: Str, take wording: Wording) {

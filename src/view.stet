@@ -4,19 +4,42 @@ import extra/term_ui as ui
 import extra/tui { Run, Style }
 import ./app { App, Tally }
 import ./changes { Change, Marked }
-import ./entries { list_in_words, with_count }
+import ./entries { list_in_words, quote, with_count }
 import ./lesson { Step }
+import ./rules { RuleTable }
 
 const bold = Style { bold: true }
 const dim = Style { dim: true }
 const change_style = Style { color: :yellow, bold: true }
 const referral_style = Style { color: :red, bold: true }
 
-const key_help = "↑↓ relative  + add  - remove  ←→ step  PgDn more  n new  q quit"
+const key_help = "↑↓ relative  + add  - remove  ←→ step  PgDn more  t table  n new  q quit"
 
 // This runs again after every key, so it changes the state only inside a handler.
 pub fn show(edit app: App) {
   ui.label(app.rule_table.title, style: bold)
+  if app.is_reading_table { table_screen(app.rule_table) } else { problem_screen(edit app) }
+  if ui.is_pressed(:char('t')) { app.is_reading_table = not app.is_reading_table }
+  if ui.is_pressed(:escape) { app.is_reading_table = false }
+  if ui.is_pressed(:char('q')) { ui.quit() }
+}
+
+fn table_screen(rule_table: RuleTable) {
+  groups = rule_table.groups
+  ui.panel("The teacher's groups and rules", () => {
+    ui.scroll_list("table", groups.size + rule_table.rules.size, at => {
+      if groups.get(at) is some(group) {
+        ui.text("{group.name}: {list_in_words(group.relatives)}.")
+      } else {
+        ui.text(quote(rule_table.rules[at - groups.size]))
+      }
+    })
+  })
+
+  ui.text("↑↓ PgUp PgDn scroll  t back  q quit", style: dim)
+}
+
+fn problem_screen(edit app: App) {
   step_strip(app)
   ui.with_size((columns, rows) => ui.row(height: :fill, () => {
     family_panel(edit app, max_width: columns / 3)
@@ -40,7 +63,6 @@ fn handle_keys(edit app: App) {
   }
 
   if ui.is_pressed(:char('n')) { app.start_over() }
-  if ui.is_pressed(:char('q')) { ui.quit() }
 }
 
 // The list of relatives has the focus, and would otherwise take these keys.

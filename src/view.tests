@@ -89,6 +89,16 @@ test "a referred case doesn't show the last family's shares" {
   expect screen.contains("Steps 2, 3, 4, 5 and 6 changed.") and not screen.contains("/")
 }
 
+test "t shows the teacher's groups and rules" {
+  expect screen_after("t").contains("descendant: son, son's son, daughter and son's daughter.")
+  expect screen_after("t" + page_down.repeat(9)).contains("Rule T3: full brother — refer when")
+}
+
+test "after reading the table, the problem is as it was" {
+  keys = adding("wife, son") + "3"
+  expect screen_after("{keys}t{down}+{each("t", "\x1b")}") == screen_after(keys)
+}
+
 test "n starts a new family" { expect screen_after("+6n") == screen_after("") }
 
 test "a long step scrolls" {
@@ -98,7 +108,7 @@ test "a long step scrolls" {
 }
 
 test "no keys break the screen, whatever its size" (choices: List<u8>, columns: u8, rows: u8) {
-  keys = [up, down, down, left, right, page_down, "+", "+", "+", "-", "n"]
+  keys = [up, down, down, left, right, page_down, "+", "+", "+", "-", "n", "t"]
   var app = App.new(sample), session = ui.Session.new((columns % 100, rows % 30))
   for choice in choices.first_items(40) { session.send_keys(keys[choice % keys.size]) }
   _ = render(edit session, edit app)
