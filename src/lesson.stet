@@ -145,19 +145,21 @@ fn explain_rescaling(base: Split, adjustment: Adjustment) -> List<Entry> {
   Adjustment { rule, split } = adjustment
   asked = total(base.portions.filter(portion => is_rescaled(portion, rule)))
   given = total(split.portions.filter(portion => is_rescaled(portion, rule)))
-  of_the_rest: Text = if given == split.denominator {
-    ""
+  rest: Text = if given == split.denominator {
+    "the estate"
   } else {
-    " of the other {split.fraction(given)}"
+    "the other {split.fraction(given)}"
   }
 
   var written: List<Entry> = [Entry { subject: "New base", finding: "{split.denominator}" }]
   for at, portion in base.portions {
     fraction = portion.award.fraction() else continue
-    change = if is_rescaled(portion, rule) {
-      "{fraction} becomes {portion.parts}/{asked}{of_the_rest}"
-    } else {
+    change = if not is_rescaled(portion, rule) {
       "keeps {fraction}"
+    } else if portion.parts == asked {
+      "{fraction} becomes all of {rest}"
+    } else {
+      "{fraction} becomes {portion.parts}/{asked} of {rest}"
     }
 
     written.push(Entry {

@@ -43,8 +43,8 @@ test "a reduction shows each fraction before and after" {
     "Total: 7/6, which is above one",
     "Adjustment: fractions are reduced in proportion, by rule A1",
     "New base: 7",
-    "husband: 1/2 becomes 3/7, or 3 parts",
-    "full sister: 2/3 becomes 4/7, or 4 parts",
+    "husband: 1/2 becomes 3/7 of the estate, or 3 parts",
+    "full sister: 2/3 becomes 4/7 of the estate, or 4 parts",
   ]
 }
 
@@ -57,6 +57,11 @@ test "an increase shows who keeps their fraction" {
     "daughter: 1/2 becomes 12/16 of the other 7/8, or 21 parts",
     "mother: 1/6 becomes 4/16 of the other 7/8, or 7 parts",
   ]
+}
+
+test "an heir who is increased alone takes all of the rest" {
+  expect headlines("wife, daughter", :adjustment)
+    .has("daughter: 1/2 becomes all of the other 7/8, or 7 parts")
 }
 
 test "a surplus cites its rule, and is one of the shares" {
