@@ -12,8 +12,10 @@ pub type App {
   pub readonly rule_table: Frozen<RuleTable>,
   pub readonly tallies: List<Tally>,
   pub readonly lesson: Lesson,
-  pub readonly previous: Lesson? = none,  // The lesson before the last edit, to compare with.
-  pub readonly notice: Text = "",         // What the last edit of the family did.
+  // Each step's entries. The view runs several times for a key, so they're written out just once.
+  pages: List<List<Marked>>,
+  pub readonly is_compared: Bool = false,  // The pages are marked with the last edit's changes.
+  pub readonly notice: Text = "",          // What the last edit of the family did.
   pub step: Step = :exclusions,
   pub is_reading_table: Bool = false,
   pub selected: Size = 0,  // A position in `tallies`.
@@ -23,6 +25,7 @@ pub fn App.new(take rule_table: RuleTable) -> App {
   App {
     tallies: rule_table.relatives.map(relative => Tally { relative }),
     lesson: Lesson.new(rule_table.rules, []),
+    pages: Step.all.map(_ => List<Marked>()),
     rule_table: Frozen.of(rule_table),
   }
 }
@@ -31,7 +34,7 @@ pub fn App.add_selected(edit self) {
   tally = @tallies[@selected]
   if tally.is_full() {
     @notice = "Can't add {tally.relative.name}: the table allows at most {tally.count}."
-    @previous = none
+    @write_pages(none)
     return
   }
 
@@ -54,19 +57,28 @@ pub fn App.start_over(edit self) {
 fn App.rework(edit self, notice: Str) {
   present = @tallies.filter(tally => tally.count > 0)
   family = present.map(tally => Member { name: tally.relative.name, count: tally.count })
-  @previous = if family.is_empty() or @lesson.family.is_empty() { none } else { @lesson }
-  @lesson = Lesson.new(@rule_table.rules, family)
+  previous = replace(edit @lesson, Lesson.new(@rule_table.rules, family))
+  @write_pages(
+    if previous.family.is_empty() or @lesson.family.is_empty() { none } else { previous }
+  )
   @notice = notice
 }
 
-// Returns a step's entries, marked with how the last edit changed them.
-pub fn App.marked_entries(self, step: Step) -> List<Marked> {
-  marked = changes.mark((@previous else @lesson).entries(step), @lesson.entries(step))
+fn App.write_pages(edit self, previous: Lesson?) {
+  @is_compared = previous is not none
+  @pages = Step.all.map(step => compare(previous else @lesson, @lesson, step))
+}
+
+fn compare(before: Lesson, after: Lesson, step: Step) -> List<Marked> {
+  marked = changes.mark(before.entries(step), after.entries(step))
 
   // Beside a referral, the last family's shares could be mistaken for a ruling on this one.
-  is_undecided = @lesson.referred_at() is some(referred) and step.number() >= referred.number()
+  is_undecided = after.referred_at() is some(referred) and step.number() >= referred.number()
   if is_undecided { marked.filter(one => one.change is not :gone) } else { marked }
 }
+
+// Returns a step's entries, marked with how the last edit changed them.
+pub fn App.marked_entries(self, step: Step) -> [Marked] { @pages[Int(step)] }
 
 pub fn App.changed_steps(self) -> List<Step> {
   Step.all.filter(step => has_changed(@marked_entries(step)))

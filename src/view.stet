@@ -157,7 +157,7 @@ fn status_lines(app: App) {
   if not changed.is_empty() {
     noun = if changed.size == 1 { "Step" } else { "Steps" }
     runs.push(Run { text: " {noun} {list_in_words(changed)} changed.", style: change_style })
-  } else if app.previous is not none {
+  } else if app.is_compared {
     runs.push(Run { text: " No step changed." })
   }
 

@@ -18,7 +18,8 @@ fn wait_for(terminal: net.Conn, edit screen: tui.Pane, text: Str) {
   }
 }
 
-fn main() {
+// Runs the program on a table, types the keys, waits for `expected` and quits.
+fn play(rule_table: [u8], keys: Str, expected: Str) {
   program = settings.program("PROGRAM") else panic("PROGRAM isn't set")
   options = exec.Start {
     input: :terminal,
@@ -28,16 +29,34 @@ fn main() {
     input_permit: exec.any_input(),
   }
 
-  io.save("sample.txt", sample)
-  :started(child) = exec.start("{program} sample.txt", options) else panic("it didn't start")
+  io.save("table.txt", rule_table)
+  :started(child) = exec.start("{program} table.txt", options) else panic("it didn't start")
   terminal = Exec.stream(child, :input) else panic("it has no terminal")
   var screen = tui.Pane.new(80, 24, 0)
   wait_for(terminal, edit screen, "Who is left?")
-  terminal.add("\x1b[B+\x1b[B++6".bytes)  // A wife and two sons, and then the last step.
-  wait_for(terminal, edit screen, "son: 7/16, or 7 parts of 16, to each of 2")
+  terminal.add(keys.bytes)
+  wait_for(terminal, edit screen, expected)
   terminal.add("q".bytes)
 
   // Read to the end, since it can't end while the terminal's buffer is full.
   while tasks.limit_waits(10s, () => terminal.next()) is not none {}
   if not exec.wait_for_end(child) is :exited(0) { panic("it didn't end cleanly") }
+}
+
+// Has several times as many relatives as a school's table, and a base of over 40 digits.
+fn large_table() -> Text {
+  var text = "A | everyone | reduced | always\n"
+  for n in 2..=101 {
+    text.add("relative | heir {n}\nF{n} | heir {n} | 1/{n} | always\n")
+  }
+
+  text
+}
+
+fn main() {
+  down = "\x1b[B"
+  play(sample, "{down}+{down}++6", "son: 7/16, or 7 parts of 16, to each of 2")
+
+  // This is how the numerator of (1/2) / (1/2 + 1/3 + … + 1/101) begins.
+  play(large_table(), "+{down}".repeat(100) + "6", "heir 2: 140835157964019203872358294049")
 }
