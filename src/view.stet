@@ -101,7 +101,13 @@ fn family_panel(edit app: App, max_width: Size) {
 
 fn tally_row(tally: Tally) {
   count: Text = if tally.count == 0 { "" } else { "{tally.count}" }
-  ui.label("{count.pad_start(3)} {tally.relative.name}", style: Style { bold: tally.count > 0 })
+  style = Style { bold: tally.count > 0 }
+  ui.row(gap: 1, () => {
+    ui.label(count.pad_start(3), style: style)
+
+    // A long name wraps, since two of them may differ only in their last word.
+    ui.text(tally.relative.name, style: style, width: :fill)
+  })
 }
 
 fn step_panel(app: App) {

@@ -1,5 +1,5 @@
 // A Session runs the view with no terminal.
-import ./classroom { sample }
+import ./classroom { read_table, sample }
 
 const up = "\x1b[A"
 const down = "\x1b[B"
@@ -100,6 +100,14 @@ test "after reading the table, the problem is as it was" {
 }
 
 test "n starts a new family" { expect screen_after("+6n") == screen_after("") }
+
+test "a long name is shown to its end" {
+  nephew = "relative | anak laki-laki dari saudara laki-laki"
+  var app = App.new(read_table("{nephew} sekandung\n{nephew} seayah"))
+  var session = ui.Session.new((80, 24))
+  screen = render(edit session, edit app)
+  expect screen.contains("sekandung") and screen.contains("seayah")
+}
 
 test "a long step scrolls" {
   keys = adding("wife, daughter, son's daughter, mother, father") + "2"
