@@ -11,6 +11,16 @@ pub spec fn sum_of(portions: [Portion]) -> Int { portions.sum(portion => portion
 
 pub spec fn Split.is_whole(self) -> Bool { sum_of(@portions) == @denominator.value() }
 
+// Each fixed portion is exactly its rule's fraction of the estate.
+pub spec fn Split.has_exact_fractions(self) -> Bool {
+  every portion in @portions {
+    if portion.award.rule.ruling is :fixed(fraction) {
+      portion.parts.value() * fraction.denominator.value()
+        == fraction.numerator.value() * @denominator.value()
+    }
+  }
+}
+
 pub spec fn Split.has_awards_of(self, other: Split) -> Bool {
   @portions.size == other.portions.size
     and every at, portion in @portions { portion.award == other.portions[at].award }
@@ -38,14 +48,7 @@ pub fn Split.fraction(self, parts: Nat) -> Fraction { Fraction.new(parts, @denom
 // Puts the fixed fractions over their lowest common denominator. The remainder is what they leave,
 // which may be nothing.
 pub fn find_base(awards: [Award]) -> Split {
-  // A fixed portion is exactly its rule's fraction of the estate.
-  claim every portion in result.portions {
-    if portion.award.rule.ruling is :fixed(fraction) {
-      portion.parts.value() * fraction.denominator.value()
-        == fraction.numerator.value() * result.denominator.value()
-    }
-  }
-
+  claim result.has_exact_fractions()
   claim result.portions.map(portion => portion.award) == awards
 
   fractions = awards.filter_map(award => award.fraction())

@@ -38,6 +38,20 @@ pub fn work_out(rules: [Rule], family: [Member]) -> Working {
     }
   }
 
+  // A fixed fraction comes from a rule that fits, and only an adjustment that names one of its
+  // holders changes it.
+  claim if result.outcome is :solved(solution) {
+    solution.base.portions.all(
+      portion => rules.has(portion.award.rule) and portion.award.rule.fits(family)
+    )
+      and solution.base.has_exact_fractions()
+      and solution.enlargement.split.is_equivalent_to(solution.adjusted())
+  }
+
+  claim if result.outcome is :solved(solution) and solution.adjustment is some(adjustment) {
+    adjustments.spares_others(adjustment.rule, solution.base, adjustment.split)
+  }
+
   // Nobody is quietly left out of a completed division.
   claim if result.outcome is :solved(solution) {
     every member in family {
