@@ -89,8 +89,5 @@ pub proof fn sum_when_scaled(
     prove sum_of(after) == sum_of(after[..last]) + after[last].parts.value()
     prove sum_of(before.filter(is_chosen))
       == sum_of(before[..last].filter(is_chosen)) + if is_chosen(before[last]) { parts } else { 0 }
-    prove sum_of(before.filter(portion => not is_chosen(portion)))
-      == sum_of(before[..last].filter(portion => not is_chosen(portion)))
-        + if is_chosen(before[last]) { 0 } else { parts }
   }
 }
