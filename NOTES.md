@@ -11,3 +11,14 @@
 4. No total is adjusted except by a rule of the teacher's that fits this family, and that rule is cited.
 5. A case that the table doesn't cover, or covers in two ways, is referred to the teacher, and no shares are given. Nobody is quietly left out.
 6. When I add a relative, the steps that are marked as changed are exactly those that changed.
+
+## Other rules
+- If several rules come to the same thing for a family, it's given once, and the first is cited.
+- A case is also referred if everyone is excluded, if an adjustment names only some of those who share a fraction, or if a reduction would leave those it names with nothing.
+- A taker of the remainder gets nothing when the fixed fractions leave nothing. That's a completed division.
+- An adjusted base is in its lowest terms. Step 5 multiplies it by the least number that lets each portion divide among its heads.
+- A step has changed when one of its findings has. A different reason for the same finding, such as a second son behind the same exclusion, isn't a change.
+- Nothing is marked as changed after a family's first relative is added, after its last is removed, or after one is refused for passing the table's limit.
+- From the step at which a case is referred, the last family's lost findings aren't listed, so that they can't be taken for a ruling.
+- Names and labels are matched whatever their case. The format's own words are English, in lower case, and those used in conditions can't be part of a name. A group can name only relatives and groups above it.
+- The program exits with 2 if the table can't be read or has mistakes, 1 if there's no terminal, and 130 after Ctrl-C. It saves nothing.
