@@ -77,4 +77,4 @@ For any table and any family:
 - In a completed division, someone who is excluded gets nothing, and every other relative is listed, even if no remainder is left for them. This supposes that no surplus rule names a relative. Refusing such a table is only tested.
 - Comparing a step with how it was finds a change exactly when it has gained or lost a finding.
 
-The rest is only tested: reading a table, deciding whether a condition holds, choosing between a division and a referral, the proportions within an adjustment or a shared portion, that the enlarged denominator is always large enough, and all the words and marks on the screen. Shares and referrals are compared with textbook problems, and with a separate model on 10,000 random tables.
+The rest is only tested: reading a table, deciding whether a condition holds, choosing between a division and a referral, the proportions within an adjustment, turning each fraction and the remainder into each person's parts, that the enlarged denominator is always large enough, and all the words and marks on the screen. Shares and referrals are compared with textbook problems, and with a separate model on 10,000 random tables.
