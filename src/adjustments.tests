@@ -53,6 +53,19 @@ test "adjustments that disagree are referred" {
   )
 }
 
+test "surplus rules that name different takers are referred" {
+  rules = abc_rules([
+    half_and_third,
+    "A | treasury | surplus | always",
+    "B | treasury | surplus | a",
+    "C | the poor | surplus | b",
+  ])
+  expect adjusted(rules, "a") == "1 + 1 of 2 by A"
+  expect adjusted(rules, "a, b") fails Referral(
+    :disagreement(Rule { id: "A", .. }, Rule { id: "C", .. })
+  )
+}
+
 test "an adjustment of only some who share a fraction is referred" {
   rules = abc_rules([half_and_two_thirds, "A | b | reduced | always"])
   expect adjusted(rules, "a, b, c") fails :divides_sharers(_, Rule { id: "F2", .. })

@@ -2,12 +2,13 @@
 // directly, with no base or parts, and shares no code with the program.
 import random
 import ./classroom { abc_rules, sample }
-import ./rules { Member }
-import ./working { work_out }
+import ./rules { Member, Rule }
+import ./working { Outcome, work_out }
 
 const names = ["a", "b", "c"]
+const outsiders = ["treasury", "the poor"]
 
-type Kind = excluded | twelfths(Int) | remainder | reduced | increased | surplus | refer
+type Kind = excluded | twelfths(Int) | remainder | reduced | increased | surplus(Size) | refer
 
 // A weight of 0 leaves that relative out. The row applies if there are `low` to `high` of
 // `counted`.
@@ -45,7 +46,7 @@ fn grants(rows: [Row], counts: [Int]) -> List<Grant> {
   found
 }
 
-// Returns what one a, one b, one c and the treasury get, or none if the case is for the teacher.
+// Returns what one a, one b, one c and each outsider get, or none if the case is for the teacher.
 fn model(all_rows: [Row], counts: [Int]) -> List<Ratio>? {
   rows = all_rows.filter(row => row.low <= counts[row.counted] <= row.high)
   heirs = List.filled_by(3, who => {
@@ -64,14 +65,15 @@ fn model(all_rows: [Row], counts: [Int]) -> List<Ratio>? {
   left = 12 - fixed.sum(grant => grant.twelfths())
   var amounts =
     fixed.map(grant => ratio(grant.twelfths(), 12)) + rest.map(_ => ratio(max(left, 0), 12))
-  var shares = List.filled(4, ratio(0, 1))
+  var shares = List.filled(5, ratio(0, 1))
   if left < 0 or (left > 0 and rest.is_empty()) {
     holders = List.filled_by(3, who => if fixed.any(grant => grant.reaches(who)) { 1 } else { 0 })
     wanted: Kind = if left < 0 { :reduced } else { :increased }
     ways = grants(rows, holders).filter(grant => grant.kind == wanted)
-    if left > 0 and rows.any(row => row.kind is :surplus) {
-      if not ways.is_empty() { return none }
-      shares[3] = ratio(left, 12)
+    claimants = [0, 1].filter(outsider => rows.any(row => row.kind == :surplus(outsider)))
+    if left > 0 and not claimants.is_empty() {
+      if ways.size + claimants.size > 1 { return none }
+      shares[3 + claimants[0]] = ratio(left, 12)
     } else {
       [way] = ways else return none
       amounts = try spread(left, fixed, way) + rest.map(_ => ratio(0, 1))
@@ -111,7 +113,7 @@ fn random_row(edit rng: random.Rng) -> Row {
     3..=6 => :remainder
     7..=11 => :reduced
     12..=15 => :increased
-    16..=17 => :surplus
+    16..=17 => :surplus(rng.below(2))
     else => :twelfths(1 + rng.below(12))
   }
 
@@ -123,43 +125,86 @@ fn random_row(edit rng: random.Rng) -> Row {
 
 fn Row.written(self, label: Int) -> Text {
   named = [0, 1, 2].filter(who => @weights[who] > 0).map(who => "{names[who]} x{@weights[who]}")
-  who: Text = if @kind is :surplus { "treasury" } else { named.join(", ") }
-  ruling = if @kind is :twelfths(n) { "{n}/12" } else { "{@kind}" }
+  who: Text = if @kind is :surplus(outsider) { outsiders[outsider] } else { named.join(", ") }
+  ruling: Text = match @kind {
+    :twelfths(n) => "{n}/12"
+    :surplus(_) => "surplus"
+    else => "{@kind}"
+  }
+
   "{label} | {who} | {ruling} | at least {@low} {names[@counted]} and at most {@high} {names[@counted]}"
 }
 
-// Returns how the problem ended.
-fn compare_with_model(rows: [Row], counts: [Int]) -> Text {
+fn compare_with_model(rows: [Row], counts: [Int]) -> Ending {
   lines = List.filled_by(rows.size, at => rows[at].written(at))
   rules = abc_rules([lines.join("\n")])
   family = [0, 1, 2]
     .filter(who => counts[who] > 0)
     .map(who => Member { name: names[who], count: counts[who] })
-  :solved(solution) = work_out(rules, family).outcome else {
+  outcome = work_out(rules, family).outcome
+  :solved(solution) = outcome else {
     expect model(rows, counts) is none
-    return "referred"
+    return ending_of(outcome)
   }
 
   denominator = solution.division.denominator.decimal().to_int() else panic("it's small")
-  fractions = ["a", "b", "c", "treasury"].map(name => {
+  fractions = ["a", "b", "c", "treasury", "the poor"].map(name => {
     share = solution.division.shares.first_where(one => one.name == name) else return ratio(0, 1)
     ratio(share.parts_each.decimal().to_int() else panic("it's small"), denominator)
   })
 
   expect model(rows, counts) == fractions
-  solution.adjustment?.rule.wording.ruling else "unadjusted"
+  ending_of(outcome)
+}
+
+type Ending =
+  | whole
+  | reduced
+  | increased
+  | surplus
+  | no_heirs
+  | reserved
+  | heir_left_out
+  | rival_awards
+  | no_adjustment
+  | rival_surpluses
+  | rival_adjustments
+  | sharers_divided
+  | nothing_left
+
+fn ending_of(outcome: Outcome) -> Ending {
+  match outcome {
+    :solved(solution) => match solution.adjustment?.rule.ruling {
+      none => :whole
+      some(:reduced) => :reduced
+      some(:increased) => :increased
+      else => :surplus
+    }
+    :unassigned(:no_heirs) => :no_heirs
+    :unassigned(:by_rule(_)) => :reserved
+    :unassigned(:no_rule_for(_)) => :heir_left_out
+    :unassigned(:disagreement(_, _)) => :rival_awards
+    :unadjusted(_, :no_rule) => :no_adjustment
+    :unadjusted(_, :disagreement(Rule { ruling: :surplus, .. }, _)) => :rival_surpluses
+    :unadjusted(_, :disagreement(_, _)) => :rival_adjustments
+    :unadjusted(_, :divides_sharers(_, _)) => :sharers_divided
+    :unadjusted(_, :leaves_nothing(_)) => :nothing_left
+  }
 }
 
 test "random tables give the model's shares, and its referrals" {
-  var rng = random.new(1), endings = Map<Text, Int>()
+  var rng = random.new(1), endings = Map<Ending, Int>()
   for _ in 0..10_000 {
     rows = List.filled_by(2 + rng.below(5), _ => random_row(edit rng))
     endings.increment(compare_with_model(rows, List.filled_by(3, _ => rng.below(4))))
   }
 
-  for ending in ["referred", "unadjusted", "reduced", "increased", "surplus"] {
+  for ending in [Ending.whole, :reduced, :increased, :surplus, :heir_left_out] {
     expect (endings.get(ending) else 0) >= 20
   }
+
+  // Even the rarest kind of referral has come up.
+  expect Ending.all.filter(ending => not endings.has(ending)) == []
 }
 
 test "the sample table refers only the cases that it means to" {
