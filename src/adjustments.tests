@@ -53,6 +53,11 @@ test "adjustments that disagree are referred" {
   )
 }
 
+test "surplus rules agree though they write their taker in different cases" {
+  rules = abc_rules([half_and_third, "A | Treasury | surplus | a", "B | treasury | surplus | b"])
+  expect adjusted(rules, "a, b") == "3 + 2 + 1 of 6 by A"
+}
+
 test "surplus rules that name different takers are referred" {
   rules = abc_rules([
     half_and_third,

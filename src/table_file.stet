@@ -17,6 +17,7 @@ type Reader {
   relatives: List<Relative> = [],
   groups: List<Group> = [],
   rules: Map<Text, Rule> = Map(),
+  outsiders: Map<Text, Text> = Map(),  // Each one's first spelling, by the key of the name.
   names: Vocabulary,
 }
 
@@ -158,12 +159,12 @@ fn parse_weighted(item: Str) -> (Str, Count) {
   (item, 1)
 }
 
-fn Reader.parse_outsider(self, name: Str) -> List<Named> {
+fn Reader.parse_outsider(edit self, name: Str) -> List<Named> {
   if name.is_empty() or name.split(',').any(part => @names.has(part)) {
     fail Mistake { message: "a surplus goes to someone outside the family, such as the treasury" }
   }
 
-  [Named { name }]
+  [Named { name: @outsiders.get_or_insert(unicode.name_key(name), name) }]
 }
 
 // "and" separates conditions, and "or" joins the relatives that one condition counts.

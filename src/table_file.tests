@@ -70,6 +70,9 @@ test "a mistake is explained, with its line" {
     ("R1 | son x2, child | remainder | son", "\"son\" is given two different weights"),
     ("A1 | son x2 | reduced | always", "only a fraction or the remainder"),
     ("A1 | wife | surplus | always", "a surplus goes to someone outside"),
+    ("A1 | Wife | surplus | always", "a surplus goes to someone outside"),
+    ("A1 | the treasury, child | surplus | always", "a surplus goes to someone outside"),
+    ("A1 | aunt | surplus | always\nrelative | aunt", "a surplus goes to someone outside"),
     ("relative | aunt | 4", "write a limit as"),
     ("relative | Son", "there's already a relative"),
     ("group | parent", "write group"),
