@@ -10,6 +10,8 @@ pub fn Entry.headline(self) -> Text { "{@subject}: {@finding}" }
 
 // Quotes a rule in the teacher's words, and says whom its conditions found in this family.
 pub fn cite(rule: Rule, family: [Member]) -> Text {
+  claim result.starts_with("Rule {rule.id}: {rule.wording.who} — {rule.wording.ruling}")
+
   counted =
     family.filter(member => rule.conditions.any(condition => condition.names.has(member.name)))
   if counted.is_empty() { return quote(rule) }

@@ -29,8 +29,9 @@ pub fn Lesson.new(rules: [Rule], take family: List<Member>) -> Lesson {
 
 // Returns the step at which the case goes to the teacher, if it does.
 pub fn Lesson.referred_at(self) -> Step? {
+  if @family.is_empty() { return none }
   match @working.outcome {
-    :unassigned(_) => if @family.is_empty() { none } else { :fractions }
+    :unassigned(_) => :fractions
     :unadjusted(_, _) => :adjustment
     :solved(_) => none
   }
@@ -38,6 +39,32 @@ pub fn Lesson.referred_at(self) -> Step? {
 
 // A family with nobody in it has no entries.
 pub fn Lesson.entries(self, step: Step) -> List<Entry> {
+  // Each excluded relative is shown with the rule that excludes them.
+  claim if step is :exclusions and not @family.is_empty() {
+    every at, exclusion in @working.exclusions {
+      result.get(at) is some(entry)
+        and entry.subject == exclusion.name
+        and entry.finding == "excluded by rule {exclusion.rule.id}"
+        and entry.reasons == [cite(exclusion.rule, @family)]
+    }
+  }
+
+  // An adjustment is shown with its rule.
+  claim if step is :adjustment
+      and not @family.is_empty()
+      and @working.outcome is :solved(solution)
+      and solution.adjustment is some(adjustment) {
+    result.get(1) is some(entry)
+      and entry.finding.ends_with("by rule {adjustment.rule.id}")
+      and entry.reasons == [cite(adjustment.rule, @family)]
+  }
+
+  // A referral is shown at its step and no other, and the steps after it say nothing more.
+  claim result.any(entry => entry.is_referral) == (@referred_at() == step)
+  claim if @referred_at() is some(referred) and step.number() > referred.number() {
+    result == [not_reached(referred)]
+  }
+
   if @family.is_empty() { return [] }
   match (step, @working.outcome) {
     (:exclusions, _) => explain_exclusions(@working.exclusions, @family)

@@ -38,6 +38,28 @@ test "an exclusion and an adjustment each quote their rule" {
     == ["Rule A1: everyone — reduced ('awl)."]
 }
 
+test "each excluded relative is shown with their own rule" {
+  expect entries_of("son, son's son, mother, mother's mother", :exclusions) == [
+    Entry {
+      subject: "son's son",
+      finding: "excluded by rule E1",
+      reasons: ["Rule E1: son's son, son's daughter — excluded when son. This family has son."],
+    },
+    Entry {
+      subject: "mother's mother",
+      finding: "excluded by rule E4",
+      reasons: ["Rule E4: grandmother — excluded when mother. This family has mother."],
+    },
+  ]
+}
+
+test "each fraction quotes its own rule" {
+  expect entries_of("wife, son", :fractions).flat_map(entry => entry.reasons) == [
+    "Rule F4: wife — 1/8 when descendant (Qur'an 4:12). This family has son.",
+    "Rule R1: son x2, daughter — remainder when son (Qur'an 4:11). This family has son.",
+  ]
+}
+
 test "a reduction shows each fraction before and after" {
   expect headlines("husband, 2 full sister, brother's son", :adjustment) == [
     "Total: 7/6, which is above one",
@@ -98,4 +120,21 @@ test "a referred case is worked as far as the table goes, and no further" {
     == ["Ask the teacher: the table doesn't cover mother's brother"]
   expect headlines("mother's brother", :shares)
     == ["Not reached: the case went to the teacher at step 2"]
+}
+
+test "a case that a rule reserves quotes that rule" {
+  rules = abc_rules(["R | a | remainder | always", "T | a | refer | always | page 9"])
+  expect entries_of("a", :fractions, rules) == [
+    Entry {
+      subject: "Ask the teacher",
+      finding: "rule T reserves this case",
+      reasons: ["Rule T: a — refer (page 9)."],
+      is_referral: true,
+    },
+  ]
+}
+
+test "a family in which everyone is excluded is referred" {
+  expect headlines("a", :fractions, abc_rules(["E | a | excluded | always"]))
+    == ["Ask the teacher: nobody is left to inherit"]
 }
