@@ -1,5 +1,5 @@
 // The invented family, and the step that the student is on. This knows nothing about the screen.
-import ./changes { Marked, has_changed }
+import ./changes { Marked, has_changed, is_found_in }
 import ./lesson { Lesson, Step }
 import ./rules { Member, Relative, RuleTable }
 
@@ -70,6 +70,18 @@ fn App.write_pages(edit self, previous: Lesson?) {
 }
 
 fn compare(before: Lesson, after: Lesson, step: Step) -> List<Marked> {
+  spec earlier = before.entries(step)
+  spec now = after.entries(step)
+  spec has_gained = now.any(entry => not is_found_in(earlier, entry))
+  spec has_lost = earlier.any(entry => not is_found_in(now, entry))
+
+  // A step is marked exactly when it changed. From a referral on, lost findings are left out.
+  claim if after.referred_at() is some(first_undecided) and Int(step) >= Int(first_undecided) {
+    has_changed(result) == has_gained and result.all(one => one.change is not :gone)
+  } else {
+    has_changed(result) == (has_gained or has_lost) and result == changes.mark(earlier, now)
+  }
+
   marked = changes.mark(before.entries(step), after.entries(step))
 
   // Beside a referral, the last family's shares could be mistaken for a ruling on this one.

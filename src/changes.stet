@@ -5,7 +5,7 @@ import ./entries { Entry }
 pub type Change = same | added | replaces(Text) | gone
 pub data Marked { entry: Entry, change: Change }
 
-fn is_found_in(entries: [Entry], entry: Entry) -> Bool {
+pub fn is_found_in(entries: [Entry], entry: Entry) -> Bool {
   entries.any(other => other.subject == entry.subject and other.finding == entry.finding)
 }
 
@@ -16,10 +16,17 @@ pub fn mark(before: [Entry], after: [Entry]) -> List<Marked> {
     == (after.any(entry => not is_found_in(before, entry))
       or before.any(entry => not is_found_in(after, entry)))
 
+  // Every entry is kept, and it's unmarked exactly when it was there before.
+  claim result.size >= after.size and every at, one in result {
+    if at < after.size { is_marked_fairly(one, after[at], before) } else { one.change is :gone }
+  }
+
   var lost = before.filter(entry => not is_found_in(after, entry)), marked = List<Marked>()
   for done, entry in after {
     invariant has_changed(marked) == after[..done].any(one => not is_found_in(before, one))
     invariant has_changed(marked) or lost.is_empty() == before.all(one => is_found_in(after, one))
+    invariant marked.size == done
+    invariant every at, one in marked { is_marked_fairly(one, after[at], before) }
 
     change: Change = if is_found_in(before, entry) {
       :same
@@ -33,6 +40,12 @@ pub fn mark(before: [Entry], after: [Entry]) -> List<Marked> {
   }
 
   marked + lost.map(entry => Marked { entry, change: :gone })
+}
+
+spec fn is_marked_fairly(marked: Marked, entry: Entry, before: [Entry]) -> Bool {
+  marked.entry == entry
+    and marked.change is not :gone
+    and (marked.change is :same) == is_found_in(before, entry)
 }
 
 pub fn has_changed(marked: [Marked]) -> Bool { marked.any(one => one.change is not :same) }
