@@ -1,4 +1,5 @@
 // A Session runs the view with no terminal.
+import random
 import ./classroom { read_table, sample }
 
 const up = "\x1b[A"
@@ -6,6 +7,7 @@ const down = "\x1b[B"
 const right = "\x1b[C"
 const left = "\x1b[D"
 const home = "\x1b[H"
+const page_up = "\x1b[5~"
 const page_down = "\x1b[6~"
 
 fn render(edit session: ui.Session, edit app: App) -> Text {
@@ -27,6 +29,13 @@ fn adding(names: Str) -> Text {
   }
 
   keys
+}
+
+// Returns the lines in the step's panel, without their indents.
+fn step_lines(screen: Str) -> List<Text> {
+  screen.lines()
+    .filter_map(line => line.split_text("│").get(3)?.words().list().join(" "))
+    .filter(line => not line.is_empty())
 }
 
 test "the first screen asks for a family" {
@@ -55,6 +64,45 @@ test "the arrows, Space and the digits move through the steps" {
 
 test "a referral is announced at every step" {
   expect screen_after("+{each(1..=6)}").contains("Ask the teacher: see step 4.")
+}
+
+test "both of two rules that disagree are quoted" {
+  var app = App.new(read_table("relative | a\nX | a | 1/2 | always\nY | a | 1/3 | always"))
+  var session = ui.Session.new((80, 24))
+  session.send_keys("+2")
+  expect step_lines(render(edit session, edit app)) == [
+    "Ask the teacher: rules X and Y both fit, and they disagree",
+    "Rule X: a — 1/2.",
+    "Rule Y: a — 1/3.",
+  ]
+}
+
+fn expected_lines(marked: Marked) -> List<Text> {
+  entries.Entry { subject, finding, reasons, .. } = marked.entry
+  match marked.change {
+    :same => ["{subject}: {finding}"] + reasons
+    :added => ["+ {subject}: {finding}"] + reasons
+    :replaces(earlier) => ["* {subject}: {finding}", "Was: {earlier}"] + reasons
+    :gone => ["- No longer: {subject}: {finding}"]
+  }
+}
+
+test "a step shows each finding with its mark and all of its reasons, and nothing else" {
+  var rng = random.new(4)
+  for _ in 0..20 {
+    // At this size, nothing wraps or scrolls.
+    var app = App.new(sample), session = ui.Session.new((320, 40))
+    names = List.filled_by(2 + rng.below(5), _ => {
+      sample.relatives[rng.below(sample.relatives.size)].name
+    })
+
+    session.send_keys(adding(names.join(", ")))
+    for step in Step.all {
+      session.send_keys("{step.number()}")
+      screen = render(edit session, edit app)
+      expect step_lines(screen) == app.marked_entries(step).flat_map(expected_lines)
+    }
+  }
 }
 
 test "adding a relative shows which steps changed, and how" {
@@ -113,6 +161,7 @@ test "a long step scrolls" {
   keys = adding("wife, daughter, son's daughter, mother, father") + "2"
   expect not screen_after(keys, (80, 16)).contains("by rule R3")
   expect screen_after(keys + page_down.repeat(3), (80, 16)).contains("by rule R3")
+  expect screen_after(keys + page_down + page_up, (80, 16)) == screen_after(keys, (80, 16))
 }
 
 test "no keys break the screen, whatever its size" (choices: List<u8>, columns: u8, rows: u8) {
