@@ -1,7 +1,7 @@
 // Step 4: bringing a total that's above or below one to exactly one.
 import ./awards { Award, distinct_awards }
 import ./exact { divide, greatest_common_factor }
-import ./parts { Portion, Split, sum_of, sum_when_scaled, total }
+import ./parts { Portion, Split, divides_sum_of, sum_of, sum_when_scaled, total }
 import ./rules { Member, Rule }
 
 pub data Adjustment { rule: Rule, split: Split }
@@ -153,6 +153,7 @@ fn in_lowest_terms(split: Split) -> Split {
   claim result.is_whole() and result.is_equivalent_to(split)
 
   factor = greatest_common_factor(split.portions.map(portion => portion.parts))
+  proof divides_sum_of(factor.value(), split.portions)
   portions =
     split.portions.map(portion => Portion { ..portion, parts: divide(portion.parts, factor) })
   proof sum_when_scaled(portions, split.portions, _ => true, factor.value(), 0)

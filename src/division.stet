@@ -1,7 +1,7 @@
 // Steps 5 and 6: enlarging the denominator until everyone has whole parts, and handing them out.
 import big { Nat }
 import ./awards { Taker }
-import ./exact { divide, least_common_multiple, nat }
+import ./exact { divide, divides, divides_product, least_common_multiple, missing_factor, nat }
 import ./parts { Portion, Split, sum_of, sum_when_scaled }
 import ./rules { Count }
 
@@ -19,8 +19,18 @@ pub spec fn handed_out(shares: [Share]) -> Int {
 }
 
 // A portion is shared equally by heads. Someone of weight 2 counts as two heads.
+pub spec fn head_count(takers: [Taker]) -> Int {
+  claim result >= takers.size
+
+  takers.sum(taker => taker.count * taker.weight)
+}
+
+pub spec fn divides_among_heads(portion: Portion) -> Bool {
+  divides(head_count(portion.award.takers), portion.parts.value())
+}
+
 pub fn heads(takers: [Taker]) -> Nat {
-  claim result.value() == takers.sum(taker => taker.count * taker.weight)
+  claim result.value() == head_count(takers)
 
   var sum = nat(0)
   for taker in takers { sum = sum.add(nat(taker.count).mul(nat(taker.weight))) }
@@ -29,8 +39,10 @@ pub fn heads(takers: [Taker]) -> Nat {
 
 // Returns the least number to multiply the portion by, so that it divides among its heads.
 pub fn needed_multiplier(portion: Portion) -> Nat {
-  head_count = heads(portion.award.takers)
-  divide(head_count, head_count.gcd(portion.parts))
+  claim result.value() > 0
+  claim divides(head_count(portion.award.takers), portion.parts.value() * result.value())
+
+  missing_factor(portion.parts, heads(portion.award.takers))
 }
 
 pub fn enlarge(split: Split) -> Enlargement {
@@ -38,19 +50,33 @@ pub fn enlarge(split: Split) -> Enlargement {
   claim result.split.is_equivalent_to(split)
   claim if split.is_whole() { result.split.is_whole() }
 
+  // It's enlarged enough for everyone to have whole parts.
+  claim every portion in result.split.portions { divides_among_heads(portion) }
+
   multiplier = least_common_multiple(split.portions.map(needed_multiplier))
   portions =
     split.portions.map(portion => Portion { ..portion, parts: portion.parts.mul(multiplier) })
   proof sum_when_scaled(split.portions, portions, _ => true, multiplier.value(), 0)
+  prove every at, portion in split.portions { divides_among_heads(portions[at]) } by {
+    need = needed_multiplier(portion).value()
+    prove divides(need, multiplier.value())
+    prove portion.parts.value() * need * (multiplier.value() / need) == portions[at].parts.value()
+    divides_product(
+      head_count(portion.award.takers),
+      portion.parts.value() * need,
+      multiplier.value() / need,
+    )
+  }
+
   Enlargement {
     multiplier,
     split: Split { denominator: split.denominator.mul(multiplier), portions },
   }
 }
 
-// `split` has to have been enlarged, or this panics rather than round.
 pub fn hand_out(split: Split) -> Division {
   proved require split.is_whole()
+  proved require every portion in split.portions { divides_among_heads(portion) }
   claim result.denominator == split.denominator
 
   // Those who have a share are exactly those who had an award.
@@ -76,6 +102,7 @@ pub spec fn has_share(shares: [Share], name: Str) -> Bool {
 }
 
 fn add_portion(edit shares: List<Share>, portion: Portion) {
+  proved require divides_among_heads(portion)
   claim handed_out(shares) == handed_out(old shares) + portion.parts.value()
   claim every name: Text {
     has_share(shares, name) == (has_share(old shares, name) or portion.award.includes(name))

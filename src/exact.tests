@@ -23,3 +23,7 @@ test "a common multiple may be larger than 64 bits" {
   primes = [nat(1_000_000_007), nat(1_000_000_009), nat(998_244_353)]
   expect least_common_multiple(primes).decimal() == "998244368971909710889394239"
 }
+
+test "gcd agrees with the library's, on numbers of any size" (a: Nat, b: Nat, shared: Nat) {
+  expect gcd(a.mul(shared), b.mul(shared)) == a.mul(shared).gcd(b.mul(shared))
+}

@@ -4,7 +4,7 @@ import ./adjustments { Adjustment, is_rescaled }
 import ./awards { Award }
 import ./division { Division, Share, heads, needed_multiplier }
 import ./entries { Entry, cite, list_in_words }
-import ./exact { Fraction, nat }
+import ./exact { Fraction, gcd, nat }
 import ./exclusions { Exclusion }
 import ./parts { Portion, Split, total }
 import ./rules { Count, Member, Rule }
@@ -243,7 +243,7 @@ fn explain_heads(portion: Portion) -> Entry {
   if need == head_count {
     reasons.push("{portion.parts} and {head_count} have no common factor.")
   } else if need != nat(1) {
-    factor = head_count.gcd(portion.parts)
+    factor = gcd(portion.parts, head_count)
     reasons.push("Both divide by {factor}, and {head_count} ÷ {factor} = {need}.")
   }
 
