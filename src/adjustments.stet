@@ -28,6 +28,13 @@ pub fn adjust(rules: [Rule], family: [Member], base: Split) -> Adjustment? {
     spares_others(adjustment.rule, base, adjustment.split)
   }
 
+  // Those whom it names keep their proportions to each other.
+  claim if succeeds and result is some(adjustment) {
+    keeps_proportions(adjustment.rule, base, adjustment.split)
+  }
+
+  claim if succeeds and result is some(adjustment) { wrongs_nobody(base, adjustment.split) }
+
   taken = total(base.portions)
   if taken.compare(base.denominator) == 0 { return none }
 
@@ -67,6 +74,27 @@ pub spec fn spares_others(rule: Rule, base: Split, adjusted: Split) -> Bool {
     is_rescaled(portion, rule)
       or adjusted.portions[at].parts.value() * base.denominator.value()
         == portion.parts.value() * adjusted.denominator.value()
+  }
+}
+
+pub spec fn keeps_proportions(rule: Rule, base: Split, adjusted: Split) -> Bool {
+  adjusted.portions.size >= base.portions.size and every i, one in base.portions {
+    every j, other in base.portions {
+      if is_rescaled(one, rule) and is_rescaled(other, rule) {
+        adjusted.portions[i].parts.value() * other.parts.value()
+          == adjusted.portions[j].parts.value() * one.parts.value()
+      }
+    }
+  }
+}
+
+// Nobody gains by a reduction, loses by an increase, or has their fraction cut to nothing.
+pub spec fn wrongs_nobody(base: Split, adjusted: Split) -> Bool {
+  adjusted.portions.size >= base.portions.size and every at, portion in base.portions {
+    was = portion.parts.value() * adjusted.denominator.value()
+    now = adjusted.portions[at].parts.value() * base.denominator.value()
+    (now > 0) == (was > 0)
+      and if sum_of(base.portions) > base.denominator.value() { now <= was } else { now >= was }
   }
 }
 
@@ -118,6 +146,9 @@ pub fn is_rescaled(portion: Portion, rule: Rule) -> Bool {
 fn rescale(base: Split, rule: Rule) -> Split {
   claim if succeeds { result.is_whole() and result.has_awards_of(base) }
   claim if succeeds { spares_others(rule, base, result) }
+  claim if succeeds {
+    keeps_proportions(rule, base, result) and wrongs_nobody(base, result)
+  }
 
   rescaled = base.portions.filter(portion => is_rescaled(portion, rule))
   for portion in rescaled {
@@ -145,6 +176,16 @@ fn rescale(base: Split, rule: Rule) -> Split {
     rest.value(),
     asked.value(),
   )
+  prove sum_of(base.portions) == kept.value() + asked.value()
+  prove every portion in base.portions {
+    scale = portion.parts.value() * base.denominator.value()
+    if rest.value() < asked.value() {
+      scale * rest.value() <= scale * asked.value()
+    } else {
+      scale * rest.value() >= scale * asked.value()
+    }
+  }
+
   Split { denominator: base.denominator.mul(asked), portions }
 }
 

@@ -6,6 +6,8 @@ import ./rules { Count, Member, Rule }
 pub data Award { rule: Rule, takers: List<Taker> } where takers.size > 0
 pub data Taker { name: Text, count: Count, weight: Count }
 
+pub spec fn Taker.holder(self) -> Member { Member { name: @name, count: @count } }
+
 // Why the teacher has to say who takes what.
 pub type Referral = no_heirs | by_rule(Rule) | no_rule_for(List<Text>) | disagreement(Rule, Rule)
 

@@ -3,7 +3,7 @@ import big { Nat }
 import ./awards { Taker }
 import ./exact { divide, divides, divides_product, least_common_multiple, missing_factor, nat }
 import ./parts { Portion, Split, sum_of, sum_when_scaled }
-import ./rules { Count }
+import ./rules { Count, Member }
 
 pub data Enlargement { multiplier: Nat, split: Split }
 
@@ -74,10 +74,44 @@ pub fn enlarge(split: Split) -> Enlargement {
   }
 }
 
+// What one of these relatives is due: a head's parts for each head that they count as,
+// from each portion that they share.
+pub spec fn parts_due(portions: [Portion], who: Member) -> Int {
+  portions.sum(portion => due_from(portion, who))
+}
+
+spec fn due_from(portion: Portion, who: Member) -> Int {
+  portion.parts.value() / head_count(portion.award.takers) * weight_among(portion.award.takers, who)
+}
+
+spec fn weight_among(takers: [Taker], who: Member) -> Int {
+  takers.sum(taker => if taker.holder() == who { taker.weight } else { 0 })
+}
+
+spec fn Share.holder(self) -> Member { Member { name: @name, count: @count } }
+
+spec fn parts_held(shares: [Share], who: Member) -> Int {
+  shares.sum(share => if share.holder() == who { share.parts_each.value() } else { 0 })
+}
+
+// Nobody's parts are spread over several shares.
+spec fn is_merged(shares: [Share]) -> Bool {
+  every at, share in shares {
+    every earlier in 0..at { shares[earlier].holder() != share.holder() }
+  }
+}
+
+// Each person has exactly what they're due, so no part has moved from one heir to another.
+pub spec fn Division.follows_from(self, split: Split) -> Bool {
+  @denominator == split.denominator and every share in @shares {
+    share.parts_each.value() == parts_due(split.portions, share.holder())
+  }
+}
+
 pub fn hand_out(split: Split) -> Division {
   proved require split.is_whole()
   proved require every portion in split.portions { divides_among_heads(portion) }
-  claim result.denominator == split.denominator
+  claim result.follows_from(split)
 
   // Those who have a share are exactly those who had an award.
   claim every name: Text {
@@ -91,7 +125,17 @@ pub fn hand_out(split: Split) -> Division {
       has_share(shares, name) == split.portions[..at].any(done => done.award.includes(name))
     }
 
+    invariant is_merged(shares) and every who: Member {
+      parts_held(shares, who) == parts_due(split.portions[..at], who)
+    }
+
     add_portion(edit shares, portion)
+  }
+
+  prove every at, share in shares {
+    share.parts_each.value() == parts_held(shares, share.holder())
+  } by {
+    held_in_one_share(shares, at)
   }
 
   Division { denominator: split.denominator, shares }
@@ -108,6 +152,11 @@ fn add_portion(edit shares: List<Share>, portion: Portion) {
     has_share(shares, name) == (has_share(old shares, name) or portion.award.includes(name))
   }
 
+  claim if is_merged(old shares) { is_merged(shares) }
+  claim every who: Member {
+    parts_held(shares, who) == parts_held(old shares, who) + due_from(portion, who)
+  }
+
   takers = portion.award.takers
   per_head = divide(portion.parts, heads(takers))
   for at, taker in takers {
@@ -117,6 +166,12 @@ fn add_portion(edit shares: List<Share>, portion: Portion) {
     invariant every name: Text {
       has_share(shares, name)
         == (has_share(old shares, name) or takers[..at].any(done => done.name == name))
+    }
+
+    invariant if is_merged(old shares) { is_merged(shares) }
+    invariant every who: Member {
+      parts_held(shares, who)
+        == parts_held(old shares, who) + per_head.value() * weight_among(takers[..at], who)
     }
 
     parts_each = per_head.mul(nat(taker.weight))
@@ -131,10 +186,23 @@ fn add_share(edit shares: List<Share>, added: Share) {
     has_share(shares, name) == (has_share(old shares, name) or name == added.name)
   }
 
+  claim if is_merged(old shares) { is_merged(shares) }
+  claim every who: Member {
+    parts_held(shares, who) == parts_held(old shares, who) + parts_held([added], who)
+  }
+
   if shares.find_where(share => share.name == added.name and share.count == added.count)
       is some(at) {
     shares[at].parts_each = shares[at].parts_each.add(added.parts_each)
   } else {
     shares.push(added)
   }
+}
+
+proof fn held_in_one_share(shares: [Share], at: Int) {
+  require is_merged(shares), 0 <= at < shares.size
+  claim parts_held(shares, shares[at].holder()) == shares[at].parts_each.value()
+
+  prove parts_held(shares[..at], shares[at].holder()) == 0
+  prove parts_held(shares[at + 1..], shares[at].holder()) == 0
 }

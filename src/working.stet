@@ -1,7 +1,7 @@
 // Works one family's problem through, and keeps what each step found.
 import ./adjustments { Adjustment }
 import ./awards { Award }
-import ./division { Division, Enlargement, has_share }
+import ./division { Division, Enlargement, divides_among_heads, has_share }
 import ./exclusions { Exclusion, excludes, is_excluded }
 import ./parts { Split }
 import ./rules { Member, Rule }
@@ -50,6 +50,15 @@ pub fn work_out(rules: [Rule], family: [Member]) -> Working {
 
   claim if result.outcome is :solved(solution) and solution.adjustment is some(adjustment) {
     adjustments.spares_others(adjustment.rule, solution.base, adjustment.split)
+      and adjustments.keeps_proportions(adjustment.rule, solution.base, adjustment.split)
+      and adjustments.wrongs_nobody(solution.base, adjustment.split)
+      and adjustment.follows_from(solution.base)
+  }
+
+  // Each portion divides into whole parts, and each person gets theirs by their weight.
+  claim if result.outcome is :solved(solution) {
+    solution.division.follows_from(solution.enlargement.split)
+      and every portion in solution.enlargement.split.portions { divides_among_heads(portion) }
   }
 
   // Nobody is quietly left out of a completed division.
