@@ -1,5 +1,5 @@
 // Step 2: who takes a fixed fraction, and who takes the remainder.
-import ./exact { Fraction }
+import ./exact { Fraction, divides, divides_in_turn }
 import ./rules { Count, Member, Rule }
 
 // What one rule gives, and those in this family who share it.
@@ -20,7 +20,7 @@ pub fn Award.fraction(self) -> Fraction? {
 
 // `heirs` are those of the family who aren't excluded.
 pub fn assign(rules: [Rule], family: [Member], heirs: [Member]) -> List<Award> {
-  // Every award comes from a rule that fits, and goes only to heirs whom that rule names.
+  // Every award comes from a rule that fits, and is shared as that rule says.
   claim if succeeds {
     every award in result { is_founded(award, rules, family, heirs) }
   }
@@ -61,7 +61,17 @@ fn compete(a: Award, b: Award) -> Bool {
 pub spec fn is_founded(award: Award, rules: [Rule], family: [Member], heirs: [Member]) -> Bool {
   rules.has(award.rule)
     and award.rule.fits(family)
-    and every taker in award.takers { is_named_heir(taker, award.rule, heirs) }
+    and are_takers_of(award.takers, award.rule, heirs)
+}
+
+// They're the heirs whom the rule names, each once, with weights in the rule's proportions.
+pub spec fn are_takers_of(takers: [Taker], rule: Rule, heirs: [Member]) -> Bool {
+  takers.map(taker => taker.holder()) == heirs.filter(heir => rule.is_about(heir.name))
+    and every one in takers {
+      is_named_heir(one, rule, heirs) and every other in takers {
+        one.weight * rule.weight_of(other.name) == other.weight * rule.weight_of(one.name)
+      }
+    }
 }
 
 pub spec fn is_named_heir(taker: Taker, rule: Rule, heirs: [Member]) -> Bool {
@@ -87,13 +97,23 @@ pub fn distinct_awards(rules: [Rule], family: [Member], heirs: [Member]) -> List
 
 // Weights are put in their lowest terms, so sons count double only beside a daughter.
 fn takers_among(heirs: [Member], rule: Rule) -> List<Taker> {
-  claim every taker in result { is_named_heir(taker, rule, heirs) }
+  claim are_takers_of(result, rule, heirs)
 
   var takers = List<Taker>(), factor = 0
-  for heir in heirs {
+  for at, heir in heirs {
+    invariant takers.map(taker => taker.holder())
+      == heirs[..at].filter(done => rule.is_about(done.name))
+    invariant every taker in takers {
+      taker.weight == rule.weight_of(taker.name) and divides(factor, taker.weight)
+    }
+
     named = rule.named.first_where(one => one.name == heir.name) else continue
     takers.push(Taker { name: heir.name, count: heir.count, weight: named.weight })
+    spec earlier_factor = factor
     factor = factor.gcd(named.weight)
+    prove every taker in takers { divides(factor, taker.weight) } by {
+      divides_in_turn(factor, earlier_factor, taker.weight)
+    }
   }
 
   takers.map(taker => Taker { ..taker, weight: taker.weight / factor })

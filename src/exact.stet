@@ -127,9 +127,14 @@ pub fn Fraction.new(numerator: Nat, denominator: Nat) -> Fraction {
 // Returns this fraction of `whole`.
 pub fn Fraction.parts_of(self, whole: Nat) -> Nat {
   proved require divides(@denominator.value(), whole.value())
+  claim result.value() == @times(whole)
   claim result.value() * @denominator.value() == @numerator.value() * whole.value()
 
   @numerator.mul(divide(whole, @denominator))
+}
+
+pub spec fn Fraction.times(self, whole: Nat) -> Int {
+  @numerator.value() * (whole.value() / @denominator.value())
 }
 
 pub Fraction is Shown {
@@ -146,7 +151,7 @@ pub proof fn divides_product(factor: Int, n: Int, times: Int) {
   }
 }
 
-proof fn divides_in_turn(small: Int, middle: Int, large: Int) {
+pub proof fn divides_in_turn(small: Int, middle: Int, large: Int) {
   claim if divides(small, middle) and divides(middle, large) { divides(small, large) }
 
   if middle > 0 { divides_product(small, middle, large / middle) }

@@ -21,6 +21,20 @@ pub spec fn Split.has_exact_fractions(self) -> Bool {
   }
 }
 
+// The remainder is all that the fixed fractions leave, or nothing if they leave none.
+pub spec fn Split.has_exact_remainder(self) -> Bool {
+  fixed = @portions.sum(fixed_parts)
+  every portion in @portions {
+    if portion.award.rule.ruling is :remainder {
+      portion.parts.value() == max(@denominator.value() - fixed, 0)
+    }
+  }
+}
+
+spec fn fixed_parts(portion: Portion) -> Int {
+  if portion.award.rule.ruling is :fixed(_) { portion.parts.value() } else { 0 }
+}
+
 pub spec fn Split.has_awards_of(self, other: Split) -> Bool {
   @portions.size == other.portions.size
     and every at, portion in @portions { portion.award == other.portions[at].award }
@@ -48,7 +62,7 @@ pub fn Split.fraction(self, parts: Nat) -> Fraction { Fraction.new(parts, @denom
 // Puts the fixed fractions over their lowest common denominator. The remainder is what they leave,
 // which may be nothing.
 pub fn find_base(awards: [Award]) -> Split {
-  claim result.has_exact_fractions()
+  claim result.has_exact_fractions() and result.has_exact_remainder()
   claim result.portions.map(portion => portion.award) == awards
 
   fractions = awards.filter_map(award => award.fraction())
@@ -61,7 +75,23 @@ pub fn find_base(awards: [Award]) -> Split {
     Portion { award, parts }
   })
 
+  proof sum_of_fixed(awards, portions, denominator)
+  prove taken.value() == fractions.sum(fraction => fraction.times(denominator))
   Split { denominator, portions }
+}
+
+proof fn sum_of_fixed(awards: [Award], portions: [Portion], whole: Nat) {
+  require awards.size == portions.size
+  require every at, award in awards {
+    fixed_parts(portions[at]) == (award.fraction()?.times(whole) else 0)
+  }
+
+  claim portions.sum(fixed_parts)
+    == awards.filter_map(award => award.fraction()).sum(fraction => fraction.times(whole))
+
+  if awards.size > 0 {
+    sum_of_fixed(awards[..awards.size - 1], portions[..awards.size - 1], whole)
+  }
 }
 
 // If some portions are multiplied by one number and the rest by another, so are their sums.

@@ -47,6 +47,11 @@ pub data Condition { names: List<Text>, bound: Bound }
 pub type Bound = at_least(Size) | at_most(Size) | exactly(Size)
 
 pub fn Condition.holds(self, family: [Member]) -> Bool {
+  spec counted = family.sum(member => if @names.has(member.name) { member.count } else { 0 })
+  claim if @bound is :at_least(least) { result == (counted >= least) }
+  claim if @bound is :at_most(most) { result == (counted <= most) }
+  claim if @bound is :exactly(wanted) { result == (counted == wanted) }
+
   count = family.filter(member => @names.has(member.name)).sum(member => member.count)
   match @bound {
     :at_least(n) => count >= n
@@ -58,7 +63,16 @@ pub fn Condition.holds(self, family: [Member]) -> Bool {
 // Conditions look at the whole family, including those who are excluded. So no rule depends on
 // another, and their order doesn't matter.
 pub fn Rule.fits(self, family: [Member]) -> Bool {
+  claim result == every condition in @conditions { condition.holds(family) }
+
   @conditions.all(condition => condition.holds(family))
 }
 
 pub fn Rule.is_about(self, name: Str) -> Bool { @named.any(named => named.name == name) }
+
+// This is 0 for someone whom the rule doesn't name.
+pub spec fn Rule.weight_of(self, name: Str) -> Int {
+  claim result >= 0 and (result > 0) == @is_about(name)
+
+  @named.first_where(named => named.name == name)?.weight else 0
+}

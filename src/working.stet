@@ -45,6 +45,7 @@ pub fn work_out(rules: [Rule], family: [Member]) -> Working {
       portion => rules.has(portion.award.rule) and portion.award.rule.fits(family)
     )
       and solution.base.has_exact_fractions()
+      and solution.base.has_exact_remainder()
       and solution.enlargement.split.is_equivalent_to(solution.adjusted())
   }
 
@@ -81,6 +82,10 @@ pub fn work_out(rules: [Rule], family: [Member]) -> Working {
   heirs = family.filter(member => not is_excluded(excluded, member.name))
   assigned = awards.assign(rules, family, heirs) catch referral {
     return Working { exclusions: excluded, outcome: :unassigned(referral) }
+  }
+
+  prove every award in assigned {
+    every taker in award.takers { not is_excluded(excluded, taker.name) }
   }
 
   Working { exclusions: excluded, outcome: divide_estate(rules, family, assigned) }
