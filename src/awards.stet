@@ -1,6 +1,8 @@
 // Step 2: who takes a fixed fraction, and who takes the remainder.
-import ./exact { Fraction, divides, divides_in_turn }
+import ./exact { Fraction, divides, divides_in_turn, divides_times_euclid, euclid, euclid_divides }
 import ./rules { Count, Member, Rule }
+
+part proofs/weights
 
 // What one rule gives, and those in this family who share it.
 pub data Award { rule: Rule, takers: List<Taker> } where takers.size > 0
@@ -79,15 +81,59 @@ pub spec fn is_named_heir(taker: Taker, rule: Rule, heirs: [Member]) -> Bool {
     and heirs.any(heir => heir.name == taker.name and heir.count == taker.count)
 }
 
+pub spec fn applies(rule: Rule, family: [Member], heirs: [Member]) -> Bool {
+  rule.fits(family) and any heir in heirs { rule.is_about(heir.name) }
+}
+
+// For these heirs, the two rules come to the same thing.
+pub spec fn agree(a: Rule, b: Rule, heirs: [Member]) -> Bool {
+  a.ruling == b.ruling and share_alike(a, b, heirs)
+}
+
+spec fn share_alike(a: Rule, b: Rule, heirs: [Member]) -> Bool {
+  every one in heirs {
+    a.is_about(one.name) == b.is_about(one.name) and every other in heirs {
+      a.weight_of(one.name) * b.weight_of(other.name)
+        == b.weight_of(one.name) * a.weight_of(other.name)
+    }
+  }
+}
+
 // Returns an award for each rule that fits the family and names one of `heirs`. Where several
 // rules come to the same thing, only the first is kept.
 pub fn distinct_awards(rules: [Rule], family: [Member], heirs: [Member]) -> List<Award> {
   claim every award in result { is_founded(award, rules, family, heirs) }
+  claim every rule in rules {
+    if applies(rule, family, heirs) {
+      any award in result { agree(award.rule, rule, heirs) }
+    }
+  }
+
+  claim all_differ(result, heirs)
 
   var awards = List<Award>()
-  for rule in rules {
+  for at, rule in rules {
+    invariant every award in awards {
+      is_founded(award, rules, family, heirs) and is_in_lowest_terms(award.takers)
+    }
+
+    invariant every done in rules[..at] {
+      if applies(done, family, heirs) {
+        any award in awards { agree(award.rule, done, heirs) }
+      }
+    }
+
+    invariant all_differ(awards, heirs)
+
     takers = takers_among(heirs, rule)
     if takers.is_empty() or not rule.fits(family) { continue }
+    prove every award in awards {
+      (award.takers == takers) == share_alike(award.rule, rule, heirs)
+    } by {
+      equal_takers_share_alike(award.takers, award.rule, rule, heirs)
+      alike_rules_have_equal_takers(award.takers, takers, award.rule, rule, heirs)
+    }
+
     if awards.any(award => award.rule.ruling == rule.ruling and award.takers == takers) { continue }
     awards.push(Award { rule, takers })
   }
@@ -95,9 +141,15 @@ pub fn distinct_awards(rules: [Rule], family: [Member], heirs: [Member]) -> List
   awards
 }
 
+spec fn all_differ(awards: [Award], heirs: [Member]) -> Bool {
+  every at, award in awards {
+    every earlier in 0..at { not agree(awards[earlier].rule, award.rule, heirs) }
+  }
+}
+
 // Weights are put in their lowest terms, so sons count double only beside a daughter.
 fn takers_among(heirs: [Member], rule: Rule) -> List<Taker> {
-  claim are_takers_of(result, rule, heirs)
+  claim are_takers_of(result, rule, heirs) and is_in_lowest_terms(result)
 
   var takers = List<Taker>(), factor = 0
   for at, heir in heirs {
@@ -105,6 +157,10 @@ fn takers_among(heirs: [Member], rule: Rule) -> List<Taker> {
       == heirs[..at].filter(done => rule.is_about(done.name))
     invariant every taker in takers {
       taker.weight == rule.weight_of(taker.name) and divides(factor, taker.weight)
+    }
+
+    invariant every common: Count {
+      if divides_weights(common, takers) { divides(common, factor) }
     }
 
     named = rule.named.first_where(one => one.name == heir.name) else continue
@@ -116,5 +172,7 @@ fn takers_among(heirs: [Member], rule: Rule) -> List<Taker> {
     }
   }
 
-  takers.map(taker => Taker { ..taker, weight: taker.weight / factor })
+  lowest = takers.map(taker => Taker { ..taker, weight: taker.weight / factor })
+  proof no_factor_is_left(takers, lowest, factor)
+  lowest
 }

@@ -45,7 +45,7 @@ pub fn gcd(a: Nat, b: Nat) -> Nat {
   dividend
 }
 
-spec fn euclid(a: Int, b: Int) -> Int {
+pub spec fn euclid(a: Int, b: Int) -> Int {
   decreases max(b, 0)
 
   if a < 0 or b <= 0 { a } else { euclid(b, a % b) }
@@ -164,7 +164,7 @@ pub proof fn divides_sum(factor: Int, a: Int, b: Int) {
   division_is_unique(a + b, factor, a / factor + b / factor, 0)
 }
 
-proof fn euclid_divides(a: Int, b: Int) {
+pub proof fn euclid_divides(a: Int, b: Int) {
   require a >= 0, b >= 0
   decreases b
   claim if a > 0 or b > 0 { divides(euclid(a, b), a) and divides(euclid(a, b), b) }
@@ -173,5 +173,18 @@ proof fn euclid_divides(a: Int, b: Int) {
     euclid_divides(b, a % b)
     divides_product(euclid(a, b), b, a / b)
     divides_sum(euclid(a, b), b * (a / b), a % b)
+  }
+}
+
+// If `factor` divides `n` times each of two numbers, it divides `n` times their gcd.
+pub proof fn divides_times_euclid(factor: Int, n: Int, a: Int, b: Int) {
+  require n >= 0, a >= 0, b >= 0, divides(factor, n * a), divides(factor, n * b)
+  decreases b
+  claim divides(factor, n * euclid(a, b))
+
+  if b > 0 {
+    prove n * (a % b) == n * a - n * b * (a / b)
+    division_is_unique(n * (a % b), factor, n * a / factor - n * b / factor * (a / b), 0)
+    divides_times_euclid(factor, n, b, a % b)
   }
 }

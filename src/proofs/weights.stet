@@ -1,0 +1,143 @@
+// Why comparing two awards' takers, with their weights in lowest terms, tells whether their rules
+// share in the same proportions.
+part of awards
+
+spec fn divides_weights(factor: Int, takers: [Taker]) -> Bool {
+  every taker in takers { divides(factor, taker.weight) }
+}
+
+spec fn is_in_lowest_terms(takers: [Taker]) -> Bool {
+  takers.is_empty() or every common: Count {
+    if divides_weights(common, takers) { common == 1 }
+  }
+}
+
+proof fn no_factor_is_left(takers: [Taker], lowest: [Taker], greatest: Int) {
+  require lowest.size == takers.size, divides_weights(greatest, takers)
+  require every common: Count {
+    if divides_weights(common, takers) { divides(common, greatest) }
+  }
+
+  require every at, taker in takers { lowest[at].weight == taker.weight / greatest }
+  claim is_in_lowest_terms(lowest)
+
+  if takers.is_empty() { return }
+  prove every common: Count {
+    if divides_weights(common, lowest) { common == 1 }
+  } by {
+    prove every at, taker in takers { divides(common * greatest, taker.weight) } by {
+      division_is_unique(taker.weight, common * greatest, lowest[at].weight / common, 0)
+    }
+
+    prove common * greatest <= takers[0].weight
+    prove divides_weights(common * greatest, takers)
+    prove divides(common * greatest, greatest)
+  }
+}
+
+proof fn equal_takers_share_alike(takers: [Taker], a: Rule, b: Rule, heirs: [Member]) {
+  claim if are_takers_of(takers, a, heirs) and are_takers_of(takers, b, heirs) {
+    share_alike(a, b, heirs)
+  }
+
+  if not (are_takers_of(takers, a, heirs) and are_takers_of(takers, b, heirs)) { return }
+  takers_are_those_named(takers, a, heirs)
+  takers_are_those_named(takers, b, heirs)
+  prove every one in takers {
+    every other in takers {
+      a.weight_of(one.name) * b.weight_of(other.name)
+        == b.weight_of(one.name) * a.weight_of(other.name)
+    }
+  } by {
+    same_ratio(
+      a.weight_of(one.name),
+      a.weight_of(other.name),
+      one.weight,
+      other.weight,
+      b.weight_of(one.name),
+      b.weight_of(other.name),
+    )
+  }
+}
+
+proof fn alike_rules_have_equal_takers(
+  ours: [Taker],
+  theirs: [Taker],
+  a: Rule,
+  b: Rule,
+  heirs: [Member],
+) {
+  require are_takers_of(ours, a, heirs), is_in_lowest_terms(ours)
+  require are_takers_of(theirs, b, heirs), is_in_lowest_terms(theirs), ours.size > 0
+  claim if share_alike(a, b, heirs) { ours == theirs }
+
+  if not share_alike(a, b, heirs) { return }
+  prove heirs.filter(heir => a.is_about(heir.name)) == heirs.filter(heir => b.is_about(heir.name))
+  prove ours.size == theirs.size
+  prove every at, one in ours { one.holder() == theirs[at].holder() }
+  first = ours[0].name
+  prove every at, one in ours {
+    one.weight * theirs[0].weight == theirs[at].weight * ours[0].weight
+  } by {
+    same_ratio(
+      one.weight,
+      ours[0].weight,
+      a.weight_of(one.name),
+      a.weight_of(first),
+      b.weight_of(one.name),
+      b.weight_of(first),
+    )
+    same_ratio(
+      one.weight,
+      ours[0].weight,
+      b.weight_of(one.name),
+      b.weight_of(first),
+      theirs[at].weight,
+      theirs[0].weight,
+    )
+  }
+
+  lowest_terms_are_least(ours, theirs)
+  lowest_terms_are_least(theirs, ours)
+  prove every at, one in ours { one == theirs[at] }
+}
+
+proof fn takers_are_those_named(takers: [Taker], rule: Rule, heirs: [Member]) {
+  require are_takers_of(takers, rule, heirs)
+  claim every heir in heirs {
+    rule.is_about(heir.name) == any taker in takers { taker.name == heir.name }
+  }
+}
+
+proof fn lowest_terms_are_least(ours: [Taker], theirs: [Taker]) {
+  require ours.size == theirs.size, ours.size > 0, is_in_lowest_terms(ours)
+  require every at, one in ours {
+    one.weight * theirs[0].weight == theirs[at].weight * ours[0].weight
+  }
+
+  claim ours[0].weight <= theirs[0].weight
+
+  // The factor that our first weight has and theirs lacks divides all of ours, so it's 1.
+  (our_first, their_first) = (ours[0].weight, theirs[0].weight)
+  euclid_divides(our_first, their_first)
+  common = euclid(our_first, their_first)
+  extra = our_first / common
+  prove every at, one in ours { divides(extra, one.weight) } by {
+    division_is_unique(one.weight * our_first, our_first, one.weight, 0)
+    division_is_unique(one.weight * their_first, our_first, theirs[at].weight, 0)
+    divides_times_euclid(our_first, one.weight, our_first, their_first)
+    prove one.weight * common == one.weight * common / our_first * extra * common
+    division_is_unique(one.weight, extra, one.weight * common / our_first, 0)
+  }
+
+  prove divides_weights(extra, ours)
+  prove extra == 1
+}
+
+// If a : b is as c : d, and c : d is as e : f, then a : b is as e : f.
+proof fn same_ratio(a: Int, b: Int, c: Int, d: Int, e: Int, f: Int) {
+  require d > 0, a * d == c * b, c * f == e * d
+  claim a * f == e * b
+
+  prove a * f * d == e * b * d
+}
