@@ -51,7 +51,7 @@ pub fn adjust(rules: [Rule], family: [Member], base: Split) -> Adjustment? {
 // The rule is in the table, fits this family, and is for a total on this side of one.
 pub spec fn is_called_for(rule: Rule, rules: [Rule], family: [Member], base: Split) -> Bool {
   rules.has(rule)
-    and rule.fits(family)
+    and rule.is_met_by(family)
     and if sum_of(base.portions) > base.denominator.value() {
       rule.ruling is :reduced
     } else {
@@ -99,7 +99,7 @@ pub spec fn wrongs_nobody(base: Split, adjusted: Split) -> Bool {
 }
 
 fn choose(rules: [Rule], family: [Member], base: Split, is_above_one: Bool) -> Award {
-  claim if succeeds { rules.has(result.rule) and result.rule.fits(family) }
+  claim if succeeds { rules.has(result.rule) and result.rule.is_met_by(family) }
   claim if succeeds { result.takers.all(taker => result.rule.is_about(taker.name)) }
   claim if succeeds and is_above_one { result.rule.ruling is :reduced }
   claim if succeeds and not is_above_one { result.rule.ruling is :increased | :surplus }
@@ -121,7 +121,7 @@ fn choose(rules: [Rule], family: [Member], base: Split, is_above_one: Bool) -> A
 fn surplus_awards(rules: [Rule], family: [Member]) -> List<Award> {
   claim every award in result {
     rules.has(award.rule)
-      and award.rule.fits(family)
+      and award.rule.is_met_by(family)
       and award.rule.ruling is :surplus
       and award.takers.all(taker => award.rule.is_about(taker.name))
   }

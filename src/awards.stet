@@ -2,7 +2,7 @@
 import ./exact { Fraction, divides, divides_in_turn, divides_times_euclid, euclid, euclid_divides }
 import ./rules { Count, Member, Rule }
 
-part proofs/weights
+part proofs/awards
 
 // What one rule gives, and those in this family who share it.
 pub data Award { rule: Rule, takers: List<Taker> } where takers.size > 0
@@ -36,6 +36,13 @@ pub fn assign(rules: [Rule], family: [Member], heirs: [Member]) -> List<Award> {
     every heir in heirs { result.any(award => award.includes(heir.name)) }
   }
 
+  // Every rule that gives something is followed, and just once.
+  claim if succeeds { follows_each_rule(result, rules, family, heirs) }
+
+  // The case is referred exactly when the table doesn't settle it, and for a true reason.
+  claim succeeds == is_settled(rules, family, heirs)
+  claim if fails Referral(referral) { referral.is_true(rules, family, heirs) }
+
   if heirs.is_empty() { fail Referral.no_heirs }
   fitting = distinct_awards(rules, family, heirs)
   if fitting.first_where(award => award.rule.ruling is :refer) is some(referred) {
@@ -43,12 +50,36 @@ pub fn assign(rules: [Rule], family: [Member], heirs: [Member]) -> List<Award> {
   }
 
   awards = fitting.filter(award => award.rule.ruling is :fixed(_) | :remainder)
+  prove every award in awards { is_founded(award, rules, family, heirs) }
+  prove follows_each_rule(awards, rules, family, heirs)
+  prove every award in awards { applies(award.rule, family, heirs) } by {
+    prove is_named_heir(award.takers[0], award.rule, heirs)
+  }
+
   for at, award in awards {
+    invariant none_overlap(awards[..at], heirs)
+
+    prove every earlier in awards[..at] {
+      compete(earlier, award) == overlap(earlier.rule, award.rule, heirs)
+    } by {
+      takers_are_those_named(earlier.takers, earlier.rule, heirs)
+      takers_are_those_named(award.takers, award.rule, heirs)
+    }
+
     if awards[..at].first_where(earlier => compete(earlier, award)) is some(rival) {
+      prove rules.has(rival.rule) and rules.has(award.rule)
+      prove disagree(rival.rule, award.rule, family, heirs)
       fail Referral.disagreement(rival.rule, award.rule)
     }
   }
 
+  prove every a in rules {
+    every b in rules { not disagree(a, b, family, heirs) }
+  } by {
+    followed_rules_agree(a, b, awards, heirs)
+  }
+
+  proof awards_reach_those_provided_for(awards, rules, family, heirs)
   left_out = heirs.filter(heir => not awards.any(award => award.includes(heir.name)))
   if not left_out.is_empty() { fail Referral.no_rule_for(left_out.map(heir => heir.name)) }
   awards
@@ -60,9 +91,66 @@ fn compete(a: Award, b: Award) -> Bool {
   b.rule.ruling is :fixed(_) and a.takers.any(taker => b.includes(taker.name))
 }
 
+// There's an heir, no rule reserves the case, no two disagree, and each heir is given something.
+pub spec fn is_settled(rules: [Rule], family: [Member], heirs: [Member]) -> Bool {
+  is_reserved = any rule in rules { rule.ruling is :refer and applies(rule, family, heirs) }
+  is_disputed = any a in rules {
+    any b in rules { disagree(a, b, family, heirs) }
+  }
+
+  is_covered = every heir in heirs { provides_for(heir.name, rules, family) }
+  heirs.size > 0 and not is_reserved and not is_disputed and is_covered
+}
+
+pub spec fn Referral.is_true(self, rules: [Rule], family: [Member], heirs: [Member]) -> Bool {
+  match self {
+    :no_heirs => heirs.is_empty()
+    :by_rule(rule) => rules.has(rule) and rule.ruling is :refer and applies(rule, family, heirs)
+    :disagreement(a, b) => rules.has(a) and rules.has(b) and disagree(a, b, family, heirs)
+    :no_rule_for(names) => names.size > 0 and every name in names {
+      heirs.any(heir => heir.name == name) and not provides_for(name, rules, family)
+    }
+  }
+}
+
+spec fn disagree(a: Rule, b: Rule, family: [Member], heirs: [Member]) -> Bool {
+  applies(a, family, heirs)
+    and applies(b, family, heirs)
+    and overlap(a, b, heirs)
+    and not agree(a, b, heirs)
+}
+
+// Both give the remainder, or both give some heir a fraction.
+spec fn overlap(a: Rule, b: Rule, heirs: [Member]) -> Bool {
+  match (a.ruling, b.ruling) {
+    (:remainder, :remainder) => true
+    (:fixed(_), :fixed(_)) => any heir in heirs { a.is_about(heir.name) and b.is_about(heir.name) }
+    else => false
+  }
+}
+
+spec fn provides_for(name: Str, rules: [Rule], family: [Member]) -> Bool {
+  any rule in rules {
+    rule.ruling is :fixed(_) | :remainder and rule.is_met_by(family) and rule.is_about(name)
+  }
+}
+
+pub spec fn follows_each_rule(
+  awards: [Award],
+  rules: [Rule],
+  family: [Member],
+  heirs: [Member],
+) -> Bool {
+  all_differ(awards, heirs) and every rule in rules {
+    if rule.ruling is :fixed(_) | :remainder and applies(rule, family, heirs) {
+      any award in awards { agree(award.rule, rule, heirs) }
+    }
+  }
+}
+
 pub spec fn is_founded(award: Award, rules: [Rule], family: [Member], heirs: [Member]) -> Bool {
   rules.has(award.rule)
-    and award.rule.fits(family)
+    and award.rule.is_met_by(family)
     and are_takers_of(award.takers, award.rule, heirs)
 }
 
@@ -82,7 +170,7 @@ pub spec fn is_named_heir(taker: Taker, rule: Rule, heirs: [Member]) -> Bool {
 }
 
 pub spec fn applies(rule: Rule, family: [Member], heirs: [Member]) -> Bool {
-  rule.fits(family) and any heir in heirs { rule.is_about(heir.name) }
+  rule.is_met_by(family) and any heir in heirs { rule.is_about(heir.name) }
 }
 
 // For these heirs, the two rules come to the same thing.

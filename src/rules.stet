@@ -46,11 +46,21 @@ pub data Wording { who: Text = "", ruling: Text = "", condition: Text = "", sour
 pub data Condition { names: List<Text>, bound: Bound }
 pub type Bound = at_least(Size) | at_most(Size) | exactly(Size)
 
+spec fn Condition.is_met_by(self, family: [Member]) -> Bool {
+  count = family.sum(member => if @names.has(member.name) { member.count } else { 0 })
+  match @bound {
+    :at_least(n) => count >= n
+    :at_most(n) => count <= n
+    :exactly(n) => count == n
+  }
+}
+
+pub spec fn Rule.is_met_by(self, family: [Member]) -> Bool {
+  every condition in @conditions { condition.is_met_by(family) }
+}
+
 pub fn Condition.holds(self, family: [Member]) -> Bool {
-  spec counted = family.sum(member => if @names.has(member.name) { member.count } else { 0 })
-  claim if @bound is :at_least(least) { result == (counted >= least) }
-  claim if @bound is :at_most(most) { result == (counted <= most) }
-  claim if @bound is :exactly(wanted) { result == (counted == wanted) }
+  claim result == @is_met_by(family)
 
   count = family.filter(member => @names.has(member.name)).sum(member => member.count)
   match @bound {
@@ -63,7 +73,7 @@ pub fn Condition.holds(self, family: [Member]) -> Bool {
 // Conditions look at the whole family, including those who are excluded. So no rule depends on
 // another, and their order doesn't matter.
 pub fn Rule.fits(self, family: [Member]) -> Bool {
-  claim result == every condition in @conditions { condition.holds(family) }
+  claim result == @is_met_by(family)
 
   @conditions.all(condition => condition.holds(family))
 }

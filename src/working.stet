@@ -42,7 +42,7 @@ pub fn work_out(rules: [Rule], family: [Member]) -> Working {
   // holders changes it.
   claim if result.outcome is :solved(solution) {
     solution.base.portions.all(
-      portion => rules.has(portion.award.rule) and portion.award.rule.fits(family)
+      portion => rules.has(portion.award.rule) and portion.award.rule.is_met_by(family)
     )
       and solution.base.has_exact_fractions()
       and solution.base.has_exact_remainder()

@@ -1,5 +1,5 @@
-// Why comparing two awards' takers, with their weights in lowest terms, tells whether their rules
-// share in the same proportions.
+// Why comparing awards tells whether their rules agree. With weights in their lowest terms, two
+// awards have equal takers exactly when their rules share in the same proportions.
 part of awards
 
 spec fn divides_weights(factor: Int, takers: [Taker]) -> Bool {
@@ -140,4 +140,74 @@ proof fn same_ratio(a: Int, b: Int, c: Int, d: Int, e: Int, f: Int) {
   claim a * f == e * b
 
   prove a * f * d == e * b * d
+}
+
+spec fn none_overlap(awards: [Award], heirs: [Member]) -> Bool {
+  every at, award in awards {
+    every earlier in 0..at { not overlap(awards[earlier].rule, award.rule, heirs) }
+  }
+}
+
+// Two rules that overlap have to be followed by the same award.
+proof fn followed_rules_agree(a: Rule, b: Rule, awards: [Award], heirs: [Member]) {
+  require none_overlap(awards, heirs)
+  claim if overlap(a, b, heirs)
+      and awards.any(award => agree(award.rule, a, heirs))
+      and awards.any(award => agree(award.rule, b, heirs)) {
+    agree(a, b, heirs)
+  }
+
+  i = awards.find_where(award => agree(award.rule, a, heirs)) else return
+  j = awards.find_where(award => agree(award.rule, b, heirs)) else return
+  prove if overlap(a, b, heirs) {
+    overlap(awards[i].rule, awards[j].rule, heirs)
+      and overlap(awards[j].rule, awards[i].rule, heirs)
+  }
+
+  agree_through(awards[i].rule, a, b, heirs)
+}
+
+pub proof fn agree_through(shared: Rule, a: Rule, b: Rule, heirs: [Member]) {
+  claim if agree(shared, a, heirs) and agree(shared, b, heirs) { agree(a, b, heirs) }
+
+  if not (agree(shared, a, heirs) and agree(shared, b, heirs)) { return }
+  prove every one in heirs {
+    every other in heirs {
+      a.weight_of(one.name) * b.weight_of(other.name)
+        == b.weight_of(one.name) * a.weight_of(other.name)
+    }
+  } by {
+    if shared.is_about(other.name) {
+      same_ratio(
+        a.weight_of(one.name),
+        a.weight_of(other.name),
+        shared.weight_of(one.name),
+        shared.weight_of(other.name),
+        b.weight_of(one.name),
+        b.weight_of(other.name),
+      )
+    }
+  }
+}
+
+proof fn awards_reach_those_provided_for(
+  awards: [Award],
+  rules: [Rule],
+  family: [Member],
+  heirs: [Member],
+) {
+  require follows_each_rule(awards, rules, family, heirs)
+  require every award in awards {
+    is_founded(award, rules, family, heirs) and award.rule.ruling is :fixed(_) | :remainder
+  }
+
+  claim every heir in heirs {
+    awards.any(award => award.includes(heir.name)) == provides_for(heir.name, rules, family)
+  }
+
+  prove every award in awards {
+    every heir in heirs { award.includes(heir.name) == award.rule.is_about(heir.name) }
+  } by {
+    takers_are_those_named(award.takers, award.rule, heirs)
+  }
 }
