@@ -1,8 +1,10 @@
 // Step 4: bringing a total that's above or below one to exactly one.
-import ./awards { Award, distinct_awards }
+import ./awards { Award, agree, agree_through, applies, distinct_awards }
 import ./exact { divide, greatest_common_factor }
 import ./parts { Portion, Split, divides_sum_of, sum_of, sum_when_scaled, total }
-import ./rules { Member, Rule }
+import ./rules { Member, Rule, Ruling }
+
+part proofs/adjustments
 
 pub data Adjustment { rule: Rule, split: Split }
 
@@ -15,6 +17,7 @@ pub type Referral =
 
 // Returns none if the total is already one.
 pub fn adjust(rules: [Rule], family: [Member], base: Split) -> Adjustment? {
+  proved require is_within_family(base, family)
   claim if base.is_whole() { succeeds and result is none } else { fails or result is not none }
   claim if succeeds and result is some(adjustment) {
     adjustment.split.is_whole() and is_called_for(adjustment.rule, rules, family, base)
@@ -35,10 +38,22 @@ pub fn adjust(rules: [Rule], family: [Member], base: Split) -> Adjustment? {
 
   claim if succeeds and result is some(adjustment) { wrongs_nobody(base, adjustment.split) }
 
+  // The case is referred exactly when the table doesn't settle it, and for a true reason.
+  claim succeeds == is_settled(rules, family, base)
+  claim if fails Referral(referral) { referral.is_true(rules, family, base) }
+
   taken = total(base.portions)
   if taken.compare(base.denominator) == 0 { return none }
 
   chosen = choose(rules, family, base, is_above_one: taken.compare(base.denominator) > 0)
+  prove every rule in rules {
+    if is_offered(rule, rules, family, base) {
+      is_workable(rule, base) == is_workable(chosen.rule, base)
+    }
+  } by {
+    alike_rules_work_alike(chosen.rule, rule, family, base)
+  }
+
   split = if chosen.rule.ruling is :surplus {
     give_surplus(base, chosen)
   } else {
@@ -57,6 +72,92 @@ pub spec fn is_called_for(rule: Rule, rules: [Rule], family: [Member], base: Spl
     } else {
       rule.ruling is :increased | :surplus
     }
+}
+
+// The total is one, or else the table has just one way to adjust it, and that way works.
+pub spec fn is_settled(rules: [Rule], family: [Member], base: Split) -> Bool {
+  is_covered = any rule in rules { is_offered(rule, rules, family, base) }
+  is_stuck = any rule in rules {
+    is_offered(rule, rules, family, base) and not is_workable(rule, base)
+  }
+
+  base.is_whole() or (is_covered and is_undisputed(rules, family, base) and not is_stuck)
+}
+
+spec fn is_undisputed(rules: [Rule], family: [Member], base: Split) -> Bool {
+  every a in rules {
+    every b in rules {
+      if is_offered(a, rules, family, base) and is_offered(b, rules, family, base) {
+        adjust_alike(a, b, family, base)
+      }
+    }
+  }
+}
+
+pub spec fn Referral.is_true(self, rules: [Rule], family: [Member], base: Split) -> Bool {
+  match self {
+    :no_rule => every rule in rules { not is_offered(rule, rules, family, base) }
+    :disagreement(a, b) => is_offered(a, rules, family, base)
+      and is_offered(b, rules, family, base)
+      and not adjust_alike(a, b, family, base)
+    :divides_sharers(rule, _) | :leaves_nothing(rule) =>
+      is_offered(rule, rules, family, base) and @is_fault_of(rule, base)
+  }
+}
+
+spec fn Referral.is_fault_of(self, rule: Rule, base: Split) -> Bool {
+  if self is :leaves_nothing(cited) { return cited == rule and not leaves_room(rule, base) }
+  any portion in base.portions {
+    self == :divides_sharers(rule, portion.award.rule) and is_partly_named(portion, rule)
+  }
+}
+
+// The rule is called for, and names an outsider or someone who holds a fraction.
+spec fn is_offered(rule: Rule, rules: [Rule], family: [Member], base: Split) -> Bool {
+  is_called_for(rule, rules, family, base)
+    and if rule.ruling is :surplus {
+      rule.named.size > 0
+    } else {
+      applies(rule, family, holders_in(base, family))
+    }
+}
+
+spec fn adjust_alike(a: Rule, b: Rule, family: [Member], base: Split) -> Bool {
+  agree(
+    a,
+    b,
+    if a.ruling is :surplus { named_by(a) + named_by(b) } else { holders_in(base, family) },
+  )
+}
+
+spec fn is_workable(rule: Rule, base: Split) -> Bool {
+  rule.ruling is :surplus
+    or (leaves_room(rule, base)
+      and every portion in base.portions { not is_partly_named(portion, rule) })
+}
+
+spec fn leaves_room(rule: Rule, base: Split) -> Bool {
+  sum_of(base.portions.filter(portion => not is_rescaled(portion, rule))) < base.denominator.value()
+}
+
+spec fn is_partly_named(portion: Portion, rule: Rule) -> Bool {
+  is_rescaled(portion, rule) and any taker in portion.award.takers { not rule.is_about(taker.name) }
+}
+
+spec fn holders_in(base: Split, family: [Member]) -> [Member] {
+  family.filter(member => any portion in base.portions {
+    portion.award.rule.ruling is :fixed(_) and portion.award.includes(member.name)
+  })
+}
+
+spec fn named_by(rule: Rule) -> [Member] {
+  rule.named.map(named => Member { name: named.name, count: 1 })
+}
+
+pub spec fn is_within_family(base: Split, family: [Member]) -> Bool {
+  every portion in base.portions {
+    every taker in portion.award.takers { family.any(member => member.name == taker.name) }
+  }
 }
 
 pub spec fn Adjustment.follows_from(self, base: Split) -> Bool {
@@ -99,23 +200,41 @@ pub spec fn wrongs_nobody(base: Split, adjusted: Split) -> Bool {
 }
 
 fn choose(rules: [Rule], family: [Member], base: Split, is_above_one: Bool) -> Award {
+  proved require is_above_one == (sum_of(base.portions) > base.denominator.value())
   claim if succeeds { rules.has(result.rule) and result.rule.is_met_by(family) }
   claim if succeeds { result.takers.all(taker => result.rule.is_about(taker.name)) }
   claim if succeeds and is_above_one { result.rule.ruling is :reduced }
   claim if succeeds and not is_above_one { result.rule.ruling is :increased | :surplus }
+  claim if fails Referral(referral) { referral.is_true(rules, family, base) }
+  claim if fails { fails Referral(:no_rule | :disagreement(_, _)) }
+  claim if succeeds {
+    is_offered(result.rule, rules, family, base) and is_undisputed(rules, family, base)
+  }
+
+  choices = ways_to_adjust(rules, family, base, is_above_one)
+  first = choices.first() else fail Referral.no_rule
+  if choices.get(1) is some(second) { fail Referral.disagreement(first.rule, second.rule) }
+  proof one_way_is_undisputed(first.rule, rules, family, base)
+  first
+}
+
+fn ways_to_adjust(rules: [Rule], family: [Member], base: Split, is_above_one: Bool) -> List<Award> {
+  proved require is_above_one == (sum_of(base.portions) > base.denominator.value())
+  claim every way in result { way.takers.all(taker => way.rule.is_about(taker.name)) }
+  claim every way in result { is_offered(way.rule, rules, family, base) }
+  claim if result is [a, b, ..] { not adjust_alike(a.rule, b.rule, family, base) }
+  claim every rule in rules {
+    if is_offered(rule, rules, family, base) {
+      any way in result { adjust_alike(way.rule, rule, family, base) }
+    }
+  }
 
   fixed = base.portions.filter(portion => portion.award.rule.ruling is :fixed(_))
   holders = family.filter(member => fixed.any(portion => portion.award.includes(member.name)))
-  fitting = distinct_awards(rules, family, holders)
-  choices = if is_above_one {
-    fitting.filter(award => award.rule.ruling is :reduced)
-  } else {
-    fitting.filter(award => award.rule.ruling is :increased) + surplus_awards(rules, family)
-  }
-
-  first = choices.first() else fail Referral.no_rule
-  if choices.get(1) is some(second) { fail Referral.disagreement(first.rule, second.rule) }
-  first
+  prove holders == holders_in(base, family)
+  wanted: Ruling = if is_above_one { :reduced } else { :increased }
+  rescalings = distinct_awards(rules.filter(rule => rule.ruling == wanted), family, holders)
+  if is_above_one { rescalings } else { rescalings + surplus_awards(rules, family) }
 }
 
 fn surplus_awards(rules: [Rule], family: [Member]) -> List<Award> {
@@ -126,9 +245,41 @@ fn surplus_awards(rules: [Rule], family: [Member]) -> List<Award> {
       and award.takers.all(taker => award.rule.is_about(taker.name))
   }
 
+  claim every rule in rules {
+    if rule.ruling is :surplus and rule.is_met_by(family) and rule.named.size > 0 {
+      any award in result {
+        agree(award.rule, rule, named_by(award.rule) + named_by(rule))
+      }
+    }
+  }
+
+  claim if result is [a, b, ..] {
+    not agree(a.rule, b.rule, named_by(a.rule) + named_by(b.rule))
+  }
+
   surplus_rules = rules.filter(rule => rule.ruling is :surplus)
-  outsiders = Set.of(surplus_rules.flat_map(rule => rule.named.map(named => named.name)))
-  distinct_awards(surplus_rules, family, outsiders.map(name => Member { name, count: 1 }))
+  names = Set.of(surplus_rules.flat_map(rule => rule.named.map(named => named.name)))
+  outsiders = names.map(name => Member { name, count: 1 })
+  prove every rule in surplus_rules {
+    every named in rule.named { names.has(named.name) }
+  }
+
+  prove every rule in surplus_rules { names_only(rule, outsiders) }
+  prove every a in surplus_rules {
+    every b in surplus_rules {
+      agree(a, b, outsiders) == agree(a, b, named_by(a) + named_by(b))
+    }
+  } by {
+    bystanders_are_ignored(a, b, outsiders)
+  }
+
+  prove every rule in surplus_rules {
+    if rule.named.size > 0 and rule.is_met_by(family) { applies(rule, family, outsiders) }
+  } by {
+    prove any outsider in outsiders { outsider.name == rule.named[0].name }
+  }
+
+  distinct_awards(surplus_rules, family, outsiders)
 }
 
 fn give_surplus(base: Split, award: Award) -> Split {
@@ -146,6 +297,8 @@ pub fn is_rescaled(portion: Portion, rule: Rule) -> Bool {
 fn rescale(base: Split, rule: Rule) -> Split {
   claim if succeeds { result.is_whole() and result.has_awards_of(base) }
   claim if succeeds { spares_others(rule, base, result) }
+  claim if succeeds { is_workable(rule, base) }
+  claim if fails Referral(referral) { referral.is_fault_of(rule, base) }
   claim if succeeds {
     keeps_proportions(rule, base, result) and wrongs_nobody(base, result)
   }

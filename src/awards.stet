@@ -198,6 +198,7 @@ pub fn distinct_awards(rules: [Rule], family: [Member], heirs: [Member]) -> List
   }
 
   claim all_differ(result, heirs)
+  claim every award in result { applies(award.rule, family, heirs) }
 
   var awards = List<Award>()
   for at, rule in rules {

@@ -96,6 +96,10 @@ spec fn may_take_surplus(rules: [Rule], name: Str) -> Bool {
 }
 
 fn divide_estate(rules: [Rule], family: [Member], assigned: [Award]) -> Outcome {
+  proved require every award in assigned {
+    every taker in award.takers { family.any(member => member.name == taker.name) }
+  }
+
   claim if result is :solved(solution) {
     every name: Text {
       may_take_surplus(rules, name)
