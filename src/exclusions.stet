@@ -19,11 +19,22 @@ pub fn find(rules: [Rule], family: [Member]) -> List<Exclusion> {
     if rules.any(rule => excludes(rule, member.name, family)) { is_excluded(result, member.name) }
   }
 
+  claim family.filter(member => not is_excluded(result, member.name)) == heirs_of(rules, family)
+
   var exclusions = List<Exclusion>()
-  for member in family {
+  for at, member in family {
+    invariant every exclusion in exclusions { is_ruled_out(exclusion.name, rules, family) }
+    invariant every done in family[..at] {
+      if is_ruled_out(done.name, rules, family) { is_excluded(exclusions, done.name) }
+    }
+
     if rules.first_where(rule => excludes(rule, member.name, family)) is some(rule) {
       exclusions.push(Exclusion { name: member.name, rule })
     }
+  }
+
+  prove every member in family {
+    is_excluded(exclusions, member.name) == is_ruled_out(member.name, rules, family)
   }
 
   exclusions
@@ -31,4 +42,14 @@ pub fn find(rules: [Rule], family: [Member]) -> List<Exclusion> {
 
 pub fn is_excluded(exclusions: [Exclusion], name: Str) -> Bool {
   exclusions.any(exclusion => exclusion.name == name)
+}
+
+pub spec fn heirs_of(rules: [Rule], family: [Member]) -> [Member] {
+  family.filter(member => not is_ruled_out(member.name, rules, family))
+}
+
+spec fn is_ruled_out(name: Str, rules: [Rule], family: [Member]) -> Bool {
+  any rule in rules {
+    rule.ruling is :excluded and rule.is_about(name) and rule.is_met_by(family)
+  }
 }

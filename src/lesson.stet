@@ -24,6 +24,8 @@ pub fn Step.number(self) -> Int { Int(self) + 1 }
 pub type Lesson { pub readonly family: List<Member>, working: Working }
 
 pub fn Lesson.new(rules: [Rule], take family: List<Member>) -> Lesson {
+  claim result.family == old family and result.working == work_out(rules, old family)
+
   Lesson { working: work_out(rules, family), family }
 }
 

@@ -2,7 +2,7 @@
 import ./adjustments { Adjustment }
 import ./awards { Award }
 import ./division { Division, Enlargement, divides_among_heads, has_share }
-import ./exclusions { Exclusion, excludes, is_excluded }
+import ./exclusions { Exclusion, excludes, heirs_of, is_excluded }
 import ./parts { Split }
 import ./rules { Member, Rule }
 
@@ -25,6 +25,9 @@ pub data Solution {
 pub fn Solution.adjusted(self) -> Split { @adjustment?.split else @base }
 
 pub fn work_out(rules: [Rule], family: [Member]) -> Working {
+  // A case is solved if the table settles it, and is otherwise referred for a true reason.
+  claim result.outcome.is_warranted(rules, family)
+
   // Every exclusion and adjustment cites a rule of the table that fits this family.
   claim every exclusion in result.exclusions {
     rules.has(exclusion.rule) and excludes(exclusion.rule, exclusion.name, family)
@@ -80,6 +83,7 @@ pub fn work_out(rules: [Rule], family: [Member]) -> Working {
 
   excluded = exclusions.find(rules, family)
   heirs = family.filter(member => not is_excluded(excluded, member.name))
+  prove heirs == heirs_of(rules, family)
   assigned = awards.assign(rules, family, heirs) catch referral {
     return Working { exclusions: excluded, outcome: :unassigned(referral) }
   }
@@ -89,6 +93,32 @@ pub fn work_out(rules: [Rule], family: [Member]) -> Working {
   }
 
   Working { exclusions: excluded, outcome: divide_estate(rules, family, assigned) }
+}
+
+spec fn Outcome.is_warranted(self, rules: [Rule], family: [Member]) -> Bool {
+  heirs = heirs_of(rules, family)
+  match self {
+    :unassigned(referral) =>
+      not awards.is_settled(rules, family, heirs) and referral.is_true(rules, family, heirs)
+    :unadjusted(base, referral) => is_base_for(base, rules, family)
+      and not adjustments.is_settled(rules, family, base)
+      and referral.is_true(rules, family, base)
+    :solved(solution) => is_base_for(solution.base, rules, family)
+      and adjustments.is_settled(rules, family, solution.base)
+  }
+}
+
+// The table settles who takes what, and `base` has all of that and nothing else.
+spec fn is_base_for(base: Split, rules: [Rule], family: [Member]) -> Bool {
+  heirs = heirs_of(rules, family)
+  given = base.portions.map(portion => portion.award)
+  awards.is_settled(rules, family, heirs)
+    and awards.follows_each_rule(given, rules, family, heirs)
+    and base.has_exact_fractions()
+    and base.has_exact_remainder()
+    and every award in given {
+      award.rule.ruling is :fixed(_) | :remainder and awards.is_founded(award, rules, family, heirs)
+    }
 }
 
 spec fn may_take_surplus(rules: [Rule], name: Str) -> Bool {
@@ -113,6 +143,16 @@ fn divide_estate(rules: [Rule], family: [Member], assigned: [Award]) -> Outcome 
       if assigned.any(award => award.includes(name)) { has_share(solution.division.shares, name) }
     }
   }
+
+  claim result is not :unassigned(_)
+  claim if result is :unadjusted(split, _) | :solved(Solution { base: split, .. }) {
+    split.portions.map(portion => portion.award) == assigned
+      and split.has_exact_fractions()
+      and split.has_exact_remainder()
+      and (result is :solved(_)) == adjustments.is_settled(rules, family, split)
+  }
+
+  claim if result is :unadjusted(split, reason) { reason.is_true(rules, family, split) }
 
   base = parts.find_base(assigned)
   adjustment = adjustments.adjust(rules, family, base) catch referral {
