@@ -48,21 +48,7 @@ pub fn work_out(rules: [Rule], family: [Member]) -> Working {
       portion => rules.has(portion.award.rule) and portion.award.rule.is_met_by(family)
     )
       and solution.base.has_exact_fractions()
-      and solution.base.has_exact_remainder()
-      and solution.enlargement.split.is_equivalent_to(solution.adjusted())
-  }
-
-  claim if result.outcome is :solved(solution) and solution.adjustment is some(adjustment) {
-    adjustments.spares_others(adjustment.rule, solution.base, adjustment.split)
-      and adjustments.keeps_proportions(adjustment.rule, solution.base, adjustment.split)
-      and adjustments.wrongs_nobody(solution.base, adjustment.split)
-      and adjustment.follows_from(solution.base)
-  }
-
-  // Each portion divides into whole parts, and each person gets theirs by their weight.
-  claim if result.outcome is :solved(solution) {
-    solution.division.follows_from(solution.enlargement.split)
-      and every portion in solution.enlargement.split.portions { divides_among_heads(portion) }
+      and solution.follows_from_base()
   }
 
   // Nobody is quietly left out of a completed division.
@@ -121,6 +107,23 @@ spec fn is_base_for(base: Split, rules: [Rule], family: [Member]) -> Bool {
     }
 }
 
+// Steps 4 to 6: an adjustment does just what its rule says, enlarging changes nobody's fraction,
+// and each person gets whole parts by their weight.
+spec fn Solution.follows_from_base(self) -> Bool {
+  is_adjusted_fairly = match @adjustment {
+    none => @base.is_whole()
+    some(adjustment) => adjustment.follows_from(@base)
+      and adjustments.spares_others(adjustment.rule, @base, adjustment.split)
+      and adjustments.keeps_proportions(adjustment.rule, @base, adjustment.split)
+      and adjustments.wrongs_nobody(@base, adjustment.split)
+  }
+
+  is_adjusted_fairly
+    and @enlargement.split.is_equivalent_to(@adjusted())
+    and @division.follows_from(@enlargement.split)
+    and every portion in @enlargement.split.portions { divides_among_heads(portion) }
+}
+
 spec fn may_take_surplus(rules: [Rule], name: Str) -> Bool {
   rules.any(rule => rule.ruling is :surplus and rule.is_about(name))
 }
@@ -153,6 +156,7 @@ fn divide_estate(rules: [Rule], family: [Member], assigned: [Award]) -> Outcome 
   }
 
   claim if result is :unadjusted(split, reason) { reason.is_true(rules, family, split) }
+  claim if result is :solved(solution) { solution.follows_from_base() }
 
   base = parts.find_base(assigned)
   adjustment = adjustments.adjust(rules, family, base) catch referral {
