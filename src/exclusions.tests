@@ -20,4 +20,9 @@ test "a relative who is excluded still counts in a condition" {
   expect excluded(rules, "a, b, c") == ["b by E1", "c by E2"]
 }
 
+test "of several rules that exclude someone, the first is cited" {
+  rules = abc_rules(["E1 | b | excluded | a", "E2 | b | excluded | always"])
+  expect excluded(rules, "a, b") == ["b by E1"]
+}
+
 test "nobody is excluded without a rule" { expect excluded([], "son, full brother").is_empty() }

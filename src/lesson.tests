@@ -94,6 +94,33 @@ test "a surplus cites its rule, and is one of the shares" {
   expect headlines("a", :shares, rules)[1] == "treasury: 3/4, or 3 parts of 4"
 }
 
+test "the base and the total are explained" {
+  expect entries_of("son", :base)[0].reasons
+    == ["There are no fixed fractions, so the estate starts as one part."]
+  expect entries_of("wife, son", :base)[0].reasons
+    == ["That's the denominator of the only fixed fraction."]
+  expect entries_of("wife, daughter, mother", :base)[0].reasons
+    == ["That's the least common multiple of 8, 2 and 6."]
+  expect entries_of("wife, daughter, mother", :adjustment)[0].reasons
+    == ["The parts are 3 + 12 + 4, out of 24."]
+}
+
+test "whole parts start from the adjusted base" {
+  expect headlines("2 wife, daughter, mother", :whole_parts) == [
+    "wife: sharing 4 parts among 2 heads comes out whole",
+    "Denominator: stays at 32, as everyone has whole parts",
+  ]
+
+  // The nephews get nothing, so they have nothing to share out.
+  expect headlines("husband, 5 full sister, 2 brother's son", :whole_parts)
+    == ["full sister: sharing 4 parts among 5 heads needs × 5", "Denominator: 7 × 5 = 35"]
+}
+
+test "heads are counted by weight" {
+  expect entries_of("3 son, daughter", :whole_parts)[0].reasons
+    == ["The heads are 3 × 2 + 1 = 7.", "1 and 7 have no common factor."]
+}
+
 test "the multiplier is explained" {
   expect entries_of("4 wife, 6 daughter, full sister", :whole_parts)
       .flat_map(entry => entry.reasons)
@@ -137,4 +164,29 @@ test "a case that a rule reserves quotes that rule" {
 test "a family in which everyone is excluded is referred" {
   expect headlines("a", :fractions, abc_rules(["E | a | excluded | always"]))
     == ["Ask the teacher: nobody is left to inherit"]
+}
+
+test "a total that's referred says why, and quotes each rule at fault" {
+  (adjusting, finding, quoted) = each(
+    ("", "no rule says how to adjust this total for these heirs", ""),
+    (
+      "A | b | reduced | a",
+      "rule A adjusts only some of those who share a fraction by rule G",
+      "Rule A, Rule G",
+    ),
+    (
+      "A | b, c | reduced | a",
+      "the other heirs leave nothing for those whom rule A reduces",
+      "Rule A",
+    ),
+    (
+      "A | a | reduced | a\nB | everyone | reduced | a",
+      "rules A and B both fit, and they disagree",
+      "Rule A, Rule B",
+    ),
+  )
+  rules = abc_rules(["F | a | 1 | always", "G | b, c | 1/2 | always", adjusting])
+  referral = entries_of("a, b, c", :adjustment, rules)[1]
+  expect referral.finding == finding
+  expect referral.reasons.map(reason => "{reason.cut(':').0}").join(", ") == quoted
 }

@@ -142,6 +142,11 @@ test "t shows the teacher's groups and rules" {
   expect screen_after("t" + page_down.repeat(9)).contains("Rule T3: full brother — refer when")
 }
 
+test "t leaves out no rule" {
+  screen = screen_after("t", (200, 80))
+  expect sample.rules.all(rule => screen.contains("Rule {rule.id}: {rule.wording.who} — "))
+}
+
 test "after reading the table, the problem is as it was" {
   keys = adding("wife, son") + "3"
   expect screen_after("{keys}t{down}+{each("t", "\x1b")}") == screen_after(keys)
