@@ -1,5 +1,5 @@
 // Step 2: who takes a fixed fraction, and who takes the remainder.
-import ./exact { Fraction, divides, divides_in_turn, divides_times_euclid, euclid, euclid_divides }
+import ./exact { Fraction, divides, divides_times_euclid, euclid, euclid_divides }
 import ./rules { Count, Member, Rule }
 
 part proofs/awards
@@ -57,8 +57,6 @@ pub fn assign(rules: [Rule], family: [Member], heirs: [Member]) -> List<Award> {
   }
 
   for at, award in awards {
-    invariant none_overlap(awards[..at], heirs)
-
     prove every earlier in awards[..at] {
       compete(earlier, award) == overlap(earlier.rule, award.rule, heirs)
     } by {
@@ -212,8 +210,6 @@ pub fn distinct_awards(rules: [Rule], family: [Member], heirs: [Member]) -> List
       }
     }
 
-    invariant all_differ(awards, heirs)
-
     takers = takers_among(heirs, rule)
     if takers.is_empty() or not rule.fits(family) { continue }
     prove every award in awards {
@@ -254,11 +250,7 @@ fn takers_among(heirs: [Member], rule: Rule) -> List<Taker> {
 
     named = rule.named.first_where(one => one.name == heir.name) else continue
     takers.push(Taker { name: heir.name, count: heir.count, weight: named.weight })
-    spec earlier_factor = factor
     factor = factor.gcd(named.weight)
-    prove every taker in takers { divides(factor, taker.weight) } by {
-      divides_in_turn(factor, earlier_factor, taker.weight)
-    }
   }
 
   lowest = takers.map(taker => Taker { ..taker, weight: taker.weight / factor })

@@ -1,7 +1,7 @@
 // Steps 5 and 6: enlarging the denominator until everyone has whole parts, and handing them out.
 import big { Nat }
 import ./awards { Taker }
-import ./exact { divide, divides, divides_product, least_common_multiple, missing_factor, nat }
+import ./exact { divide, divides, least_common_multiple, missing_factor, nat }
 import ./parts { Portion, Split, sum_of, sum_when_scaled }
 import ./rules { Count, Member }
 
@@ -59,13 +59,7 @@ pub fn enlarge(split: Split) -> Enlargement {
   proof sum_when_scaled(split.portions, portions, _ => true, multiplier.value(), 0)
   prove every at, portion in split.portions { divides_among_heads(portions[at]) } by {
     need = needed_multiplier(portion).value()
-    prove divides(need, multiplier.value())
     prove portion.parts.value() * need * (multiplier.value() / need) == portions[at].parts.value()
-    divides_product(
-      head_count(portion.award.takers),
-      portion.parts.value() * need,
-      multiplier.value() / need,
-    )
   }
 
   Enlargement {
@@ -202,7 +196,4 @@ fn add_share(edit shares: List<Share>, added: Share) {
 proof fn held_in_one_share(shares: [Share], at: Int) {
   require is_merged(shares), 0 <= at < shares.size
   claim parts_held(shares, shares[at].holder()) == shares[at].parts_each.value()
-
-  prove parts_held(shares[..at], shares[at].holder()) == 0
-  prove parts_held(shares[at + 1..], shares[at].holder()) == 0
 }

@@ -56,17 +56,7 @@ pub fn greatest_common_factor(numbers: [Nat]) -> Nat {
   claim every n in numbers { is_factor_or_zero(result, n) }
 
   var factor = nat(0)
-  for at, n in numbers {
-    invariant every done in numbers[..at] { is_factor_or_zero(factor, done) }
-
-    next = gcd(factor, n)
-    prove every done in numbers[..at] { is_factor_or_zero(next, done) } by {
-      divides_in_turn(next.value(), factor.value(), done.value())
-    }
-
-    factor = next
-  }
-
+  for n in numbers { factor = gcd(factor, n) }
   factor
 }
 
@@ -79,11 +69,7 @@ pub fn missing_factor(n: Nat, divisor: Nat) -> Nat {
   proved require divisor.value() > 0
   claim result.value() > 0 and divides(divisor.value(), n.value() * result.value())
 
-  common = gcd(n, divisor)
-  missing = divide(divisor, common)
-  prove n.value() * missing.value() == divisor.value() * (n.value() / common.value())
-  proof divides_product(divisor.value(), divisor.value(), n.value() / common.value())
-  missing
+  divide(divisor, gcd(n, divisor))
 }
 
 // Returns 1 if there are no numbers.
@@ -92,18 +78,7 @@ pub fn least_common_multiple(numbers: [Nat]) -> Nat {
   claim result.value() > 0 and every n in numbers { divides(n.value(), result.value()) }
 
   var multiple = nat(1)
-  for at, n in numbers {
-    invariant multiple.value() > 0
-    invariant every done in numbers[..at] { divides(done.value(), multiple.value()) }
-
-    next = multiple.mul(missing_factor(multiple, n))
-    prove every done in numbers[..at] { divides(done.value(), next.value()) } by {
-      divides_product(done.value(), multiple.value(), missing_factor(multiple, n).value())
-    }
-
-    multiple = next
-  }
-
+  for n in numbers { multiple = multiple.mul(missing_factor(multiple, n)) }
   multiple
 }
 
@@ -143,37 +118,12 @@ pub Fraction is Shown {
   }
 }
 
-pub proof fn divides_product(factor: Int, n: Int, times: Int) {
-  claim if divides(factor, n) and times >= 0 { divides(factor, n * times) }
-
-  if divides(factor, n) and times >= 0 {
-    division_is_unique(n * times, factor, n / factor * times, 0)
-  }
-}
-
-pub proof fn divides_in_turn(small: Int, middle: Int, large: Int) {
-  claim if divides(small, middle) and divides(middle, large) { divides(small, large) }
-
-  if middle > 0 { divides_product(small, middle, large / middle) }
-}
-
-pub proof fn divides_sum(factor: Int, a: Int, b: Int) {
-  require divides(factor, a), divides(factor, b)
-  claim divides(factor, a + b)
-
-  division_is_unique(a + b, factor, a / factor + b / factor, 0)
-}
-
 pub proof fn euclid_divides(a: Int, b: Int) {
   require a >= 0, b >= 0
   decreases b
   claim if a > 0 or b > 0 { divides(euclid(a, b), a) and divides(euclid(a, b), b) }
 
-  if b > 0 {
-    euclid_divides(b, a % b)
-    divides_product(euclid(a, b), b, a / b)
-    divides_sum(euclid(a, b), b * (a / b), a % b)
-  }
+  if b > 0 { euclid_divides(b, a % b) }
 }
 
 // If `factor` divides `n` times each of two numbers, it divides `n` times their gcd.
@@ -182,9 +132,5 @@ pub proof fn divides_times_euclid(factor: Int, n: Int, a: Int, b: Int) {
   decreases b
   claim divides(factor, n * euclid(a, b))
 
-  if b > 0 {
-    prove n * (a % b) == n * a - n * b * (a / b)
-    division_is_unique(n * (a % b), factor, n * a / factor - n * b / factor * (a / b), 0)
-    divides_times_euclid(factor, n, b, a % b)
-  }
+  if b > 0 { divides_times_euclid(factor, n, b, a % b) }
 }

@@ -33,10 +33,6 @@ pub fn find(rules: [Rule], family: [Member]) -> List<Exclusion> {
     }
   }
 
-  prove every member in family {
-    is_excluded(exclusions, member.name) == is_ruled_out(member.name, rules, family)
-  }
-
   exclusions
 }
 

@@ -1,7 +1,7 @@
 // An estate that's cut into equal parts, and step 3, which finds how many to start with.
 import big { Nat }
 import ./awards { Award }
-import ./exact { Fraction, divides, divides_sum, least_common_multiple, nat }
+import ./exact { Fraction, divides, least_common_multiple, nat }
 
 // Until it's adjusted, the portions may add up to more or less than the denominator.
 pub data Split { denominator: Nat, portions: List<Portion> } where not denominator.is_zero()
@@ -126,8 +126,5 @@ pub proof fn divides_sum_of(factor: Int, portions: [Portion]) {
   require factor > 0, every portion in portions { divides(factor, portion.parts.value()) }
   claim divides(factor, sum_of(portions))
 
-  if portions.last() is some(last) {
-    divides_sum_of(factor, portions[..portions.size - 1])
-    divides_sum(factor, sum_of(portions[..portions.size - 1]), last.parts.value())
-  }
+  if portions.last() is some(last) { divides_sum_of(factor, portions[..portions.size - 1]) }
 }

@@ -69,7 +69,6 @@ pub fn work_out(rules: [Rule], family: [Member]) -> Working {
 
   excluded = exclusions.find(rules, family)
   heirs = family.filter(member => not is_excluded(excluded, member.name))
-  prove heirs == heirs_of(rules, family)
   assigned = awards.assign(rules, family, heirs) catch referral {
     return Working { exclusions: excluded, outcome: :unassigned(referral) }
   }

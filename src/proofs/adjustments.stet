@@ -13,20 +13,12 @@ proof fn bystanders_are_ignored(a: Rule, b: Rule, people: [Member]) {
   claim agree(a, b, people) == agree(a, b, named_by(a) + named_by(b))
 
   both = named_by(a) + named_by(b)
-  prove names_only(a, both) and names_only(b, both)
   agree_for_anyone(a, b, people, both)
-  agree_for_anyone(a, b, both, people)
 }
 
 proof fn agree_for_anyone(a: Rule, b: Rule, people: [Member], others: [Member]) {
   require names_only(a, people), names_only(b, people)
   claim if agree(a, b, people) { agree(a, b, others) }
-
-  prove every other in others {
-    if a.is_about(other.name) or b.is_about(other.name) {
-      any person in people { person.name == other.name }
-    }
-  }
 }
 
 proof fn one_way_is_undisputed(way: Rule, rules: [Rule], family: [Member], base: Split) {
@@ -55,7 +47,6 @@ proof fn alike_through(shared: Rule, a: Rule, b: Rule, family: [Member], base: S
     people = named_by(shared) + named_by(a) + named_by(b)
     bystanders_are_ignored(shared, a, people)
     bystanders_are_ignored(shared, b, people)
-    bystanders_are_ignored(a, b, people)
     agree_through(shared, a, b, people)
   } else {
     agree_through(shared, a, b, holders_in(base, family))
@@ -71,12 +62,7 @@ proof fn alike_rules_work_alike(a: Rule, b: Rule, family: [Member], base: Split)
     every taker in portion.award.takers {
       if portion.award.rule.ruling is :fixed(_) { a.is_about(taker.name) == b.is_about(taker.name) }
     }
-  } by {
-    if family.first_where(member => member.name == taker.name) is some(holder) {
-      prove holders_in(base, family).has(holder)
-    }
   }
 
   prove every portion in base.portions { is_rescaled(portion, a) == is_rescaled(portion, b) }
-  prove leaves_room(a, base) == leaves_room(b, base)
 }

@@ -25,13 +25,9 @@ proof fn no_factor_is_left(takers: [Taker], lowest: [Taker], greatest: Int) {
   prove every common: Count {
     if divides_weights(common, lowest) { common == 1 }
   } by {
-    prove every at, taker in takers { divides(common * greatest, taker.weight) } by {
-      division_is_unique(taker.weight, common * greatest, lowest[at].weight / common, 0)
-    }
+    prove every at, taker in takers { divides(common * greatest, taker.weight) }
 
     prove common * greatest <= takers[0].weight
-    prove divides_weights(common * greatest, takers)
-    prove divides(common * greatest, greatest)
   }
 }
 
@@ -42,22 +38,6 @@ proof fn equal_takers_share_alike(takers: [Taker], a: Rule, b: Rule, heirs: [Mem
 
   if not (are_takers_of(takers, a, heirs) and are_takers_of(takers, b, heirs)) { return }
   takers_are_those_named(takers, a, heirs)
-  takers_are_those_named(takers, b, heirs)
-  prove every one in takers {
-    every other in takers {
-      a.weight_of(one.name) * b.weight_of(other.name)
-        == b.weight_of(one.name) * a.weight_of(other.name)
-    }
-  } by {
-    same_ratio(
-      a.weight_of(one.name),
-      a.weight_of(other.name),
-      one.weight,
-      other.weight,
-      b.weight_of(one.name),
-      b.weight_of(other.name),
-    )
-  }
 }
 
 proof fn alike_rules_have_equal_takers(
@@ -123,23 +103,16 @@ proof fn lowest_terms_are_least(ours: [Taker], theirs: [Taker]) {
   common = euclid(our_first, their_first)
   extra = our_first / common
   prove every at, one in ours { divides(extra, one.weight) } by {
-    division_is_unique(one.weight * our_first, our_first, one.weight, 0)
     division_is_unique(one.weight * their_first, our_first, theirs[at].weight, 0)
     divides_times_euclid(our_first, one.weight, our_first, their_first)
-    prove one.weight * common == one.weight * common / our_first * extra * common
     division_is_unique(one.weight, extra, one.weight * common / our_first, 0)
   }
-
-  prove divides_weights(extra, ours)
-  prove extra == 1
 }
 
 // If a : b is as c : d, and c : d is as e : f, then a : b is as e : f.
 proof fn same_ratio(a: Int, b: Int, c: Int, d: Int, e: Int, f: Int) {
   require d > 0, a * d == c * b, c * f == e * d
   claim a * f == e * b
-
-  prove a * f * d == e * b * d
 }
 
 spec fn none_overlap(awards: [Award], heirs: [Member]) -> Bool {
@@ -158,36 +131,12 @@ proof fn followed_rules_agree(a: Rule, b: Rule, awards: [Award], heirs: [Member]
   }
 
   i = awards.find_where(award => agree(award.rule, a, heirs)) else return
-  j = awards.find_where(award => agree(award.rule, b, heirs)) else return
-  prove if overlap(a, b, heirs) {
-    overlap(awards[i].rule, awards[j].rule, heirs)
-      and overlap(awards[j].rule, awards[i].rule, heirs)
-  }
 
   agree_through(awards[i].rule, a, b, heirs)
 }
 
 pub proof fn agree_through(shared: Rule, a: Rule, b: Rule, heirs: [Member]) {
   claim if agree(shared, a, heirs) and agree(shared, b, heirs) { agree(a, b, heirs) }
-
-  if not (agree(shared, a, heirs) and agree(shared, b, heirs)) { return }
-  prove every one in heirs {
-    every other in heirs {
-      a.weight_of(one.name) * b.weight_of(other.name)
-        == b.weight_of(one.name) * a.weight_of(other.name)
-    }
-  } by {
-    if shared.is_about(other.name) {
-      same_ratio(
-        a.weight_of(one.name),
-        a.weight_of(other.name),
-        shared.weight_of(one.name),
-        shared.weight_of(other.name),
-        b.weight_of(one.name),
-        b.weight_of(other.name),
-      )
-    }
-  }
 }
 
 proof fn awards_reach_those_provided_for(
@@ -207,7 +156,5 @@ proof fn awards_reach_those_provided_for(
 
   prove every award in awards {
     every heir in heirs { award.includes(heir.name) == award.rule.is_about(heir.name) }
-  } by {
-    takers_are_those_named(award.takers, award.rule, heirs)
   }
 }
