@@ -69,12 +69,27 @@ The order of the rules doesn't affect the shares. A case goes to the teacher if 
 
 ## What's proved
 
-For any table and any family:
+For any table that has been read, and any family:
 
-- A completed division adds up to exactly the whole estate. This rests on a check, at every call, that dividing a number of parts leaves nothing over. The program would panic rather than round.
-- A fixed fraction is exactly what a rule that fits the family gives, unless an adjustment names one of those who hold it. Enlarging the denominator doesn't change it.
-- Every exclusion and adjustment carries a rule of the table that fits the family and gives that kind of ruling. No exclusion is missed.
-- In a completed division, someone who is excluded gets nothing, and every other relative is listed, even if no remainder is left for them. This supposes that no surplus rule names a relative. Refusing such a table is only tested.
-- Comparing a step with how it was finds a change exactly when it has gained or lost a finding.
+- **The whole estate.** A completed division adds up to exactly the whole estate, and its denominator is large enough for everyone to have whole parts. No step of the working divides with something left over.
+- **Fractions and the remainder.** Each rule that fits the family and gives an heir something is followed, and rules that come to the same thing count once. A fixed fraction is exactly what its rule gives, unless an adjustment names those who hold it. The remainder is what the fractions leave.
+- **Each person's parts.** A fraction or the remainder is shared among all of the heirs whom its rule names, by that rule's weights. Each person gets exactly that, and enlarging the denominator doesn't change it.
+- **Exclusions.** Every exclusion carries a rule of the table that fits the family, and none is missed. In a completed division, someone who is excluded gets nothing, and every other relative is listed. This supposes that no surplus rule names a relative. Refusing such a table is only tested.
+- **Adjustments.** Every adjustment carries a rule that fits the family, and is for a total on that side of one. Those whom it names keep their proportions to each other. Nobody gains by a reduction, loses by an increase, or has a fraction cut to nothing.
+- **Referrals.** A case is referred, with no shares, if there's no heir, a `refer` rule applies, two rules disagree, an heir is given nothing by any rule, no rule adjusts a total that needs it, or the adjustment names only some who share a fraction or leaves them nothing. No other case is referred, and the reason that's recorded is true.
+- **What a step says.** Each exclusion and adjustment is written out with its own rule's label, WHO and RULING. A referral is written at its step, and later steps say only that they weren't reached.
+- **Changes.** Comparing a step of two families marks it exactly when it has gained or lost a finding. From a referral on, lost findings are left out, and the step is marked exactly when it has gained one.
 
-The rest is only tested: reading a table, deciding whether a condition holds, choosing between a division and a referral, the proportions within an adjustment, turning each fraction and the remainder into each person's parts, that the enlarged denominator is always large enough, and all the words and marks on the screen. Shares and referrals are compared with textbook problems, and with a separate model on 10,000 random tables.
+### Where the proofs stop
+
+They cover every working that finishes. That none ends in a panic is only tested. Putting a fraction in its lowest terms, to read or to show it, is checked on every call, and would panic rather than round.
+
+These are only tested:
+
+- Reading a table, including that `2/4` and `1/2` are the same ruling.
+- The short tests that the claims share with the code, such as whether a rule names someone, and whether two findings are the same.
+- That the base and the multiplier are the least that would do, and that the first of several rules is the one cited.
+- The rest of the wording, including the numbers in it and the rules that a referral quotes.
+- That the keys build the family, that each edit is compared with the family before it, and that the screen draws every finding, mark and reason.
+
+Shares and referrals are compared with textbook problems, and with a separate model on 10,000 random tables, which reach every kind of referral. The marks and the screen are checked on random families.
