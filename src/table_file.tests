@@ -72,6 +72,10 @@ test "a mistake is explained, with its line" {
     ("A1 | wife | surplus | always", "a surplus goes to someone outside"),
     ("A1 | Wife | surplus | always", "a surplus goes to someone outside"),
     ("A1 | the treasury, child | surplus | always", "a surplus goes to someone outside"),
+    ("A1 | wife or son | surplus | always", "a surplus goes to someone outside"),
+    ("A1 | wife x2 | surplus | always", "a surplus goes to someone outside"),
+    ("A1 | , | surplus | always", "a surplus goes to someone outside"),
+    ("A1 | the treasury x2, the poor | surplus | always", "only a fraction or the remainder"),
     ("A1 | aunt | surplus | always\nrelative | aunt", "a surplus goes to someone outside"),
     ("relative | aunt | 4", "write a limit as"),
     ("relative | Son", "there's already a relative"),
