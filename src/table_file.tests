@@ -1,3 +1,4 @@
+import random
 import ./exact { nat }
 
 const declarations = """
@@ -95,4 +96,39 @@ test "all of the mistakes are listed, in order" {
 test "no row makes the reader panic" (who: Text, ruling: Text, when: Text) {
   _ = mistakes_in("{declarations}\nA | {who} | 1/2 | son\nB | son | {ruling} | son")
   _ = mistakes_in("{declarations}\nC | son | 1/2 | {when}\nrelative | {who} | {when}")
+}
+
+// Joins names in the ways that the format does anywhere, with or without weights.
+fn random_list(edit rng: random.Rng, names: [Str], has_weights: Bool) -> Text {
+  var list = ""
+  for at, name in names {
+    if at > 0 {
+      list.add([",", ", ", " or ", " and ", ", or ", " AND "][rng.below(6)])
+    }
+
+    list.add(if rng.below(2) == 0 { unicode.upper(name) } else { name })
+    if has_weights and rng.below(2) == 0 { list.add(" x{1 + rng.below(3)}") }
+  }
+
+  list
+}
+
+test "a surplus rule is accepted exactly when it lists nobody in the family" {
+  family = ["wife", "son", "child", "everyone"]
+  outsiders = ["the treasury", "orphans", "son of the road", "the wife's village"]
+  var rng = random.new(5)
+  for _ in 0..500 {
+    names = List.filled_by(1 + rng.below(3), _ => {
+      if rng.below(3) == 0 { family[rng.below(4)] } else { outsiders[rng.below(4)] }
+    })
+
+    has_relative = names.any(name => family.has(name))
+    who = random_list(edit rng, names, has_weights: has_relative)
+    mistakes = mistakes_in("{declarations}\nA1 | {who} | surplus | always")
+    if has_relative {
+      expect mistakes is [only] and only.contains("someone outside the family")
+    } else {
+      expect mistakes == []
+    }
+  }
 }
