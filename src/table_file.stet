@@ -9,6 +9,10 @@ import ./vocabulary { Mistake, Vocabulary, weight_digits }
 // rule could change a ruling.
 pub data InvalidTable { mistakes: List<Text> }
 
+const misplaced_weight = Mistake {
+  message: "only a fraction or the remainder can be shared by weight",
+}
+
 // Each cell's words are separated by single spaces.
 data Row { line_number: Int, cells: List<Text> }
 
@@ -101,7 +105,7 @@ fn Reader.add_rule(edit self, id: Str, take wording: Wording) {
   ruling = parse_ruling(wording.ruling)
   named = if ruling is :surplus { @parse_outsider(wording.who) } else { @parse_who(wording.who) }
   if named.any(one => one.weight != 1) and ruling is not (:fixed(_) | :remainder) {
-    fail Mistake { message: "only a fraction or the remainder can be shared by weight" }
+    fail misplaced_weight
   }
 
   @rules[key] = Rule { id, named, ruling, conditions: @parse_when(wording.condition), wording }
@@ -159,12 +163,19 @@ fn parse_weighted(item: Str) -> (Str, Count) {
   (item, 1)
 }
 
+// A surplus has one taker, whose name is free text. So it mustn't read as a list that has a
+// relative in it, or as a list with weights.
 fn Reader.parse_outsider(edit self, name: Str) -> List<Named> {
-  if name.is_empty() or name.split(',').any(part => @names.has(part)) {
+  key = unicode.name_key(name)
+  spaced = key.replace(",", " , ")
+  words = spaced.words().list()
+  listed = words.split_where(word => word is "," | "and" | "or" or weight_digits(word) is not none)
+  if listed.all(part => part.is_empty()) or listed.any(part => @names.has(part.join(" "))) {
     fail Mistake { message: "a surplus goes to someone outside the family, such as the treasury" }
   }
 
-  [Named { name: @outsiders.get_or_insert(unicode.name_key(name), name) }]
+  if words.any(word => weight_digits(word) is not none) { fail misplaced_weight }
+  [Named { name: @outsiders.get_or_insert(key, name) }]
 }
 
 // "and" separates conditions, and "or" joins the relatives that one condition counts.
