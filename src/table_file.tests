@@ -51,6 +51,11 @@ test "everyone includes a relative who is declared later" {
   expect read_rule("A1 | everyone | reduced | always\nrelative | aunt").is_about("aunt")
 }
 
+test "a group of everyone includes a relative who is declared later" {
+  expect read_rule("group | heir | everyone\nA1 | heir | reduced | always\nrelative | aunt")
+    .is_about("aunt")
+}
+
 test "a mistake is explained, with its line" {
   (row, message) = each(
     ("F1 | wife | 1/8", "write a rule as"),
