@@ -137,3 +137,40 @@ test "a surplus rule is accepted exactly when it lists nobody in the family" {
     }
   }
 }
+
+// Lists whom each rule names and counts, in an order that doesn't depend on the table's.
+fn meanings(rows: [Str]) -> List<(Text, List<Text>, List<Text>)> {
+  parse(rows.join("\n")).rules
+    .map(
+      rule => (
+        rule.id,
+        rule.named.map(named => named.name).sorted(),
+        rule.conditions.flat_map(condition => condition.names.sorted()),
+      )
+    )
+    .sorted()
+}
+
+test "a name means the same wherever the relatives and the rules are written" {
+  groups = ["group | child | son, daughter", "group | heir | everyone", "group | kin | child, aunt"]
+  others = [
+    "relative | wife",
+    "relative | son",
+    "relative | daughter",
+    "relative | aunt",
+    "A | heir | reduced | child",
+    "B | everyone | increased | no kin",
+    "C | kin | remainder | at most 2 heir",
+  ]
+  var rng = random.new(6)
+  for _ in 0..200 {
+    // The groups stay in order, since one may name another.
+    var rows: List<Str> = copy groups[..]
+    for row in others { rows.insert(rng.below(rows.size + 1), row) }
+    expect meanings(rows) == [
+      ("A", ["aunt", "daughter", "son", "wife"], ["daughter", "son"]),
+      ("B", ["aunt", "daughter", "son", "wife"], ["aunt", "daughter", "son"]),
+      ("C", ["aunt", "daughter", "son"], ["aunt", "daughter", "son", "wife"]),
+    ]
+  }
+}
