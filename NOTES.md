@@ -20,6 +20,6 @@
 - A step has changed when one of its findings has. A different reason for the same finding, such as a second son behind the same exclusion, isn't a change.
 - Nothing is marked as changed after a family's first relative is added, after its last is removed, or after one is refused for passing the table's limit.
 - From the step at which a case is referred, the last family's lost findings aren't listed, so that they can't be taken for a ruling.
-- Names and labels are matched whatever their case. The taker of a surplus is shown as the table first spells them. The format's own words are English, in lower case, and those used in conditions can't be part of a name. A group can name only relatives and groups above it.
+- Names and labels are matched whatever their case. The taker of a surplus is shown as the table first spells them. The format's own words are English, in lower case, and those used in conditions can't be part of a name. A group can name any relative, but only the groups above it. `everyone` is every relative in the table, wherever they're declared.
 - A surplus rule's WHO is one taker, even if it reads like a list. It's refused if it has a weight, or if a relative or a group stands alone between its commas, `and`s or `or`s. So `husband or wife` is refused, and `son of the road` isn't.
 - The program exits with 2 if the table can't be read or has mistakes, 1 if there's no terminal, and 130 after Ctrl-C. It saves nothing.

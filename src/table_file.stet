@@ -28,8 +28,7 @@ type Reader {
 pub fn parse(text: Str) -> RuleTable {
   var reader = Reader { names: Vocabulary.new() }, mistakes = List<(Int, Text)>()
 
-  // Rules are read last, so that "everyone" includes a relative who is declared below them.
-  for row in split_rows(text).sorted_by(row => row.is_rule()) {
+  for row in split_rows(text).sorted_by(row => row.reading_order()) {
     reader.read_row(row) catch e { mistakes.push((row.line_number, e.message)) }
   }
 
@@ -63,7 +62,14 @@ fn split_rows(text: Str) -> List<Row> {
   rows
 }
 
-fn Row.is_rule(self) -> Bool { @cells is not ["title" | "relative" | "group", ..] }
+// Relatives are read first, so that "everyone" means all of them wherever it's written.
+fn Row.reading_order(self) -> Int {
+  match @cells {
+    ["title" | "relative", ..] => 0
+    ["group", ..] => 1
+    else => 2
+  }
+}
 
 fn Reader.read_row(edit self, row: Row) {
   match row.cells {
