@@ -21,6 +21,12 @@ test "a table may have comments, odd spaces and Windows line endings" {
   expect read.relatives == [Relative { name: "anak laki-laki", limit: 9 }]
 }
 
+test "a comment ends with its line, even at a lone CR or a line separator" {
+  expect parse(
+    "{declarations}\n# Ask me.{each("\r", "\u{2028}")}T1 | wife | refer | son"
+  ).rules.size == 1
+}
+
 test "a rule keeps the teacher's words" {
   expect read_rule("F1 | Wife | 1/8 | child | page 12") == Rule {
     id: "F1",
