@@ -1,4 +1,5 @@
 import random
+import ./classroom { sample, sample_text }
 import ./exact { nat }
 
 const declarations = """
@@ -178,5 +179,17 @@ test "a name means the same wherever the relatives and the rules are written" {
       ("B", ["aunt", "daughter", "son", "wife"], ["aunt", "daughter", "son"]),
       ("C", ["aunt", "daughter", "son"], ["aunt", "daughter", "son", "wife"]),
     ]
+  }
+}
+
+test "a table and its line numbers are the same with any mix of line endings" {
+  endings = ["\n", "\r\n", "\r", "\u{85}", "\u{2028}", "\u{2029}"]
+  lines = sample_text.lines()
+  var rng = random.new(7)
+  for _ in 0..20 {
+    // The space keeps a CR apart from the LF of a blank line after it.
+    text = lines.map(line => "{line} {endings[rng.below(endings.size)]}").join("")
+    expect parse(text) == sample
+    expect mistakes_in("{text}title") == ["line {lines.size + 1}: write title | TEXT"]
   }
 }
