@@ -52,7 +52,7 @@ pub fn parse(text: Str) -> RuleTable {
 
 fn split_rows(text: Str) -> List<Row> {
   var rows = List<Row>()
-  for index, line in text.lines() {
+  for index, line in split_lines(text) {
     content = unicode.trim(line)
     if content.is_empty() or content.starts_with("#") { continue }
     cells = content.split('|').map(cell => unicode.words(cell).join(" "))
@@ -60,6 +60,13 @@ fn split_rows(text: Str) -> List<Row> {
   }
 
   rows
+}
+
+// `Str.lines` knows only LF and CR LF. After any other ending, a comment would hide the next rule.
+fn split_lines(text: Str) -> List<Str> {
+  text.lines().flat_map(
+    line => unicode.split_where(line, c => c is '\r' | '\u{85}' | '\u{2028}' | '\u{2029}')
+  )
 }
 
 // Relatives are read first, so that "everyone" means all of them wherever it's written.
