@@ -28,6 +28,11 @@ test "a comment ends with its line, even at a lone CR or a line separator" {
   ).rules.size == 1
 }
 
+test "an invisible mark doesn't bring back a rule that's commented out" {
+  mark = each("\u{200f}", "\u{feff}")
+  expect parse("{declarations}\n{mark}# A1 | the treasury | surplus | always").rules == []
+}
+
 test "a rule keeps the teacher's words" {
   expect read_rule("F1 | Wife | 1/8 | child | page 12") == Rule {
     id: "F1",
@@ -86,6 +91,7 @@ test "a mistake is explained, with its line" {
     ("A1 | Wife | surplus | always", "a surplus goes to someone outside"),
     ("A1 | the treasury, child | surplus | always", "a surplus goes to someone outside"),
     ("A1 | wife or son | surplus | always", "a surplus goes to someone outside"),
+    ("A1 | wife\u{200f} | surplus | always", "a surplus goes to someone outside"),
     ("A1 | wife x2 | surplus | always", "a surplus goes to someone outside"),
     ("A1 | , | surplus | always", "a surplus goes to someone outside"),
     ("A1 | the treasury x2, the poor | surplus | always", "only a fraction or the remainder"),
