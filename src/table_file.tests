@@ -199,3 +199,22 @@ test "a table and its line numbers are the same with any mix of line endings" {
     expect mistakes_in("{text}title") == ["line {lines.size + 1}: write title | TEXT"]
   }
 }
+
+test "a table is the same with invisible marks anywhere in it" {
+  marks = ['\u{ad}', '\u{61c}', '\u{200b}', '\u{200c}', '\u{200f}', '\u{202b}', '\u{feff}']
+  var rng = random.new(8)
+  for _ in 0..20 {
+    var text = ""
+    for c in sample_text.chars {
+      while rng.below(10) == 0 { text.push_char(marks[rng.below(marks.size)]) }
+      text.push_char(c)
+    }
+
+    expect parse(text) == sample
+  }
+}
+
+test "a joiner is kept inside a Persian word, and not at its ends" {
+  name = "نوه\u{200c}ها"
+  expect parse("relative | \u{200c}{name}\u{200c}").relatives == [Relative { name }]
+}
