@@ -53,7 +53,8 @@ pub fn parse(text: Str) -> RuleTable {
 fn split_rows(text: Str) -> List<Row> {
   var rows = List<Row>()
   for index, line in split_lines(text) {
-    content = unicode.trim(line)
+    visible = without_invisible_marks(line)
+    content = unicode.trim(visible)
     if content.is_empty() or content.starts_with("#") { continue }
     cells = content.split('|').map(cell => unicode.words(cell).join(" "))
     rows.push(Row { line_number: index + 1, cells })
@@ -67,6 +68,26 @@ fn split_lines(text: Str) -> List<Str> {
   text.lines().flat_map(
     line => unicode.split_where(line, c => c is '\r' | '\u{85}' | '\u{2028}' | '\u{2029}')
   )
+}
+
+// A table means what the teacher sees, so marks such as those for the direction of text are
+// dropped. A joiner stays where it can shape a word, as it does in Persian.
+fn without_invisible_marks(line: Str) -> Text {
+  chars = line.char_list()
+  var visible = ""
+  for at, c in chars {
+    shapes_word =
+      c is '\u{200c}' | '\u{200d}' and can_join(chars.get(at - 1)) and can_join(chars.get(at + 1))
+    if shapes_word or not unicode.is_default_ignorable(c) { visible.push_char(c) }
+  }
+
+  visible
+}
+
+fn can_join(neighbor: Char?) -> Bool {
+  neighbor is some(c)
+    and Int(c) > 0x7f
+    and not (c.is_space() or unicode.is_punctuation_or_symbol(c) or unicode.is_default_ignorable(c))
 }
 
 // Relatives are read first, so that "everyone" means all of them wherever it's written.
