@@ -14,6 +14,9 @@ pub fn find(rules: [Rule], family: [Member]) -> List<Exclusion> {
     rules.has(exclusion.rule) and excludes(exclusion.rule, exclusion.name, family)
   }
 
+  // Only those in the family are listed.
+  claim every exclusion in result { family.any(member => member.name == exclusion.name) }
+
   // No exclusion is missed.
   claim every member in family {
     if rules.any(rule => excludes(rule, member.name, family)) { is_excluded(result, member.name) }

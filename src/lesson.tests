@@ -149,6 +149,12 @@ test "a referred case is worked as far as the table goes, and no further" {
     == ["Not reached: the case went to the teacher at step 2"]
 }
 
+test "a referred case still lists who is excluded" {
+  family = "wife, father's father, full sister, maternal sister"
+  expect headlines(family, :exclusions) == ["maternal sister: excluded by rule E5"]
+  expect headlines(family, :fractions) == ["Ask the teacher: rule T2 reserves this case"]
+}
+
 test "a case that a rule reserves quotes that rule" {
   rules = abc_rules(["R | a | remainder | always", "T | a | refer | always | page 9"])
   expect entries_of("a", :fractions, rules) == [

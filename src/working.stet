@@ -28,6 +28,11 @@ pub fn work_out(rules: [Rule], family: [Member]) -> Working {
   // A case is solved if the table settles it, and is otherwise referred for a true reason.
   claim result.outcome.is_warranted(rules, family)
 
+  // Whether or not the case is referred, no exclusion is missed, and each is of a living relative.
+  claim family.filter(member => not is_excluded(result.exclusions, member.name))
+    == heirs_of(rules, family)
+  claim every exclusion in result.exclusions { family.any(member => member.name == exclusion.name) }
+
   // Every exclusion and adjustment cites a rule of the table that fits this family.
   claim every exclusion in result.exclusions {
     rules.has(exclusion.rule) and excludes(exclusion.rule, exclusion.name, family)
