@@ -3,6 +3,7 @@
 ## Open questions
 - **Does an excluded relative still count in another rule's condition?** SPEC.md doesn't say. Here they do, as when brothers whom the father excludes still lower the mother's fraction. A school that rules otherwise says so in the condition, as in `brother and no father`.
 - **When two rules disagree, should the earlier one win?** Here the case is referred to the teacher, since choosing would be a guess. So a table has to exclude the farther takers of the remainder, and can't just list them in order.
+- **Should a surplus rule be refused whenever its WHO has a relative's name anywhere in it?** Here `the wife`, `husband/wife` and `suami atau istri` are taken as outsiders, and get the surplus as one person. Refusing them would also refuse real outsiders, such as `son of the road` and `anak yatim`.
 
 ## Rules that must always hold
 1. A completed division adds up to exactly the whole estate, and everyone has a whole number of parts.

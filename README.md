@@ -60,8 +60,10 @@ A table is a text file in UTF-8, with `|` between its cells. A line that starts 
 | `remainder` | They share what the fractions leave, in the same way. A relative may have a fraction too. |
 | `reduced` | If the total is above one, their fractions shrink in proportion. The others keep theirs. |
 | `increased` | If the total is below one, their fractions grow in proportion. The others keep theirs. |
-| `surplus` | If the total is below one, WHO takes the rest. It's someone outside the family, such as `the public treasury`. |
+| `surplus` | If the total is below one, WHO takes the rest. It's someone outside the family, such as `the public treasury`. To give the rest to a relative, use `increased`. |
 | `refer` | If one of them is an heir, the case goes to the teacher. |
+
+WHO is a list of relatives and groups, or `everyone`, which is all of the table's relatives.
 
 WHEN is `always`, or conditions joined by `and`. A condition counts relatives: `son` (at least one), `no son`, `at least 2 son`, `at most 2 son` or `exactly 2 son`. `or` counts several kinds together, so `no son or daughter` means neither, and `wife and son or daughter` means a wife and at least one child. For "this or else that", write two rules. Relatives who are excluded are counted too.
 
@@ -74,7 +76,7 @@ For any table that has been read, and any family:
 - **The whole estate.** A completed division adds up to exactly the whole estate, and its denominator is large enough for everyone to have whole parts. No step of the working divides with something left over.
 - **Fractions and the remainder.** Each rule that fits the family and gives an heir something is followed, and rules that come to the same thing count once. A fixed fraction is exactly what its rule gives, unless an adjustment names those who hold it. The remainder is what the fractions leave.
 - **Each person's parts.** A fraction or the remainder is shared among all of the heirs whom its rule names, by that rule's weights. Each person gets exactly that, and enlarging the denominator doesn't change it.
-- **Exclusions.** Every exclusion carries a rule of the table that fits the family, and none is missed. In a completed division, someone who is excluded gets nothing, and every other relative is listed. This supposes that no surplus rule names a relative. Refusing such a table is only tested.
+- **Exclusions.** Every exclusion carries a rule of the table that fits the family, and none is missed, even in a case that's referred. In a completed division, someone who is excluded gets nothing, and every other relative is listed. This supposes that no surplus rule names a relative. Refusing such a table is only tested.
 - **Adjustments.** Every adjustment carries a rule that fits the family, and is for a total on that side of one. Those whom it names keep their proportions to each other. Nobody gains by a reduction, loses by an increase, or has a fraction cut to nothing.
 - **Referrals.** A case is referred, with no shares, if there's no heir, a `refer` rule applies, two rules disagree, an heir is given nothing by any rule, no rule adjusts a total that needs it, or the adjustment names only some who share a fraction or leaves them nothing. No other case is referred, and the reason that's recorded is true.
 - **What a step says.** Each exclusion and adjustment is written out with its own rule's label, WHO and RULING. A referral is written at its step, and later steps say only that they weren't reached.
