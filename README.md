@@ -60,7 +60,7 @@ A table is a text file in UTF-8, with `|` between its cells. A line that starts 
 | `remainder` | They share what the fractions leave, in the same way. A relative may have a fraction too. |
 | `reduced` | If the total is above one, their fractions shrink in proportion. The others keep theirs. |
 | `increased` | If the total is below one, their fractions grow in proportion. The others keep theirs. |
-| `surplus` | If the total is below one, WHO takes the rest. It's someone outside the family, such as `the public treasury`. To give the rest to a relative, use `increased`. |
+| `surplus` | If the total is below one, WHO takes the rest. It's someone outside the family, such as `the public treasury`. To give the rest to a relative, use `remainder` or `increased`. |
 | `refer` | If one of them is an heir, the case goes to the teacher. |
 
 WHO is a list of relatives and groups, or `everyone`, which is all of the table's relatives.
