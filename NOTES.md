@@ -1,9 +1,7 @@
 # Notes
 
 ## Open questions
-- **Does an excluded relative still count in another rule's condition?** SPEC.md doesn't say. Here they do, as when brothers whom the father excludes still lower the mother's fraction. A school that rules otherwise says so in the condition, as in `brother and no father`.
-- **When two rules disagree, should the earlier one win?** Here the case is referred to the teacher, since choosing would be a guess. So a table has to exclude the farther takers of the remainder, and can't just list them in order.
-- **Should a surplus rule be refused whenever its WHO has a relative's name anywhere in it?** Here `the wife`, `husband/wife` and `suami atau istri` are taken as outsiders, and get the surplus as one person. Refusing them would also refuse real outsiders, such as `son of the road` and `anak yatim`.
+- **Should the sample's rule T3 still refer a family that has a father's father?** Take a husband, a mother, a father's father, a full brother and two maternal siblings. He excludes the maternal siblings, so it isn't strictly al-mushtaraka, and it isn't one of the two cases of a grandfather that the sample reserves. But the sample's other referrals were to stay, and T3 fits, so it's referred. To solve it, add `and no father's father` to T3.
 
 ## Rules that must always hold
 1. A completed division adds up to exactly the whole estate, and everyone has a whole number of parts.
@@ -12,9 +10,17 @@
 4. No total is adjusted except by a rule of the teacher's that fits this family, and that rule is cited.
 5. A case that the table doesn't cover, or covers in two ways, is referred to the teacher, and no shares are given. Nobody is quietly left out.
 6. When I add a relative, the steps that are marked as changed are exactly those that changed.
+7. If I have a choice, I'm given exactly one of its options, and none that's listed is worth more.
+8. My fraction of the rest is exactly that, unless a cited rule adjusts it.
+9. The order of a table's rules never affects the shares.
+10. A table with no fraction of the rest and no choice has neither in its working.
 
 ## Other rules
 - If several rules come to the same thing for a family, it's given once, and the first is cited.
+- Fractions in rulings are compared by value, so `2/6 of the rest` is `1/3 of the rest`. `1 of the rest` is a fraction, and isn't the same as `remainder`.
+- A choice's WHO is refused even if it comes to one relative, as `aunt x1`, `aunt, aunt` and a group of one do.
+- Options are valued on the rest that the other heirs' plain fractions leave. If a plain fraction wins and others draw on the rest, step 2 finds the rest again for them.
+- Where a family has a fraction of the rest or a choice, step 2 is in the order of calculation, and not of the rules. Its amounts, the winner and a tie for the greatest worth are findings, and their arithmetic is a reason.
 - A case is also referred if everyone is excluded, if an adjustment names only some of those who share a fraction, or if a reduction would leave those it names with nothing.
 - A taker of the remainder gets nothing when the fixed fractions leave nothing. That's a completed division.
 - An adjusted base is in its lowest terms. Step 5 multiplies it by the least number that lets each portion divide among its heads.
