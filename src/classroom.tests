@@ -1,10 +1,15 @@
 // Tables and families that the tests share.
+import random
 import ./rules { Member, Rule, RuleTable }
 import ./table_file
 
 const sample_bytes: [u8] = embed "../tables/sample.txt"
 pub const sample_text: Text = sample_bytes.utf8_lossy()
 pub const sample: RuleTable = read_table(sample_text)
+
+// The sample table before it had fractions of the rest or choices.
+const plain_sample_bytes: [u8] = embed "../test/plain_sample.txt"
+pub const plain_sample: RuleTable = read_table(plain_sample_bytes.utf8_lossy())
 
 pub fn read_table(text: Str) -> RuleTable {
   table_file.parse(text) catch e { panic("{e.mistakes.join("\n")}") }
@@ -23,5 +28,13 @@ pub fn family_of(text: Str) -> List<Member> {
     }
 
     Member { name: item, count: 1 }
+  })
+}
+
+// Draws a family of the sample's relatives, which may be empty.
+pub fn random_family(edit rng: random.Rng) -> List<Member> {
+  rarity = 2 + rng.below(7)
+  sample.relatives.filter(_ => rng.below(rarity) == 0).map(relative => {
+    Member { name: relative.name, count: 1 + rng.below(relative.limit else 3) }
   })
 }

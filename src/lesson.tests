@@ -1,4 +1,7 @@
-import ./classroom { abc_rules, family_of, sample }
+import codec
+import random
+import sha256 { Sha256 }
+import ./classroom { abc_rules, family_of, plain_sample, random_family, sample }
 
 fn entries_of(family: Str, step: Step, rules: [Rule] = sample.rules) -> List<Entry> {
   Lesson.new(rules, family_of(family)).entries(step)
@@ -195,4 +198,20 @@ test "a total that's referred says why, and quotes each rule at fault" {
   referral = entries_of("a, b, c", :adjustment, rules)[1]
   expect referral.finding == finding
   expect referral.reasons.map(reason => "{reason.cut(':').0}").join(", ") == quoted
+}
+
+// The digest was taken before the program had those rulings. Change it only to reword the working.
+test "a table with no fraction of the rest and no choice keeps its working, word for word" {
+  var rng = random.new(9), written = Sha256.new()
+  for _ in 0..2000 {
+    lesson = Lesson.new(plain_sample.rules, random_family(edit rng))
+    for step in Step.all {
+      for entry in lesson.entries(step) {
+        written.add("{step.number()} {entry.headline()} {entry.reasons.join(" ")}\n")
+      }
+    }
+  }
+
+  expect codec.hex(written.digest())
+    == "d4ff788e6c4a2c2ac58fc373f04ee108b464e086edf7c41d9b6f108e20a73817"
 }

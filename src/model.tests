@@ -1,7 +1,7 @@
 // Compares the program with a plain model on random tables. The model gives each person a fraction
 // directly, with no base or parts, and shares no code with the program.
 import random
-import ./classroom { abc_rules, sample }
+import ./classroom { abc_rules, random_family, sample }
 import ./rules { Member, Rule }
 import ./working { Outcome, work_out }
 
@@ -210,11 +210,7 @@ test "random tables give the model's shares, and its referrals" {
 test "the sample table refers only the cases that it means to" {
   var rng = random.new(2)
   for _ in 0..10_000 {
-    rarity = 2 + rng.below(7)
-    family = sample.relatives.filter(_ => rng.below(rarity) == 0).map(relative => {
-      Member { name: relative.name, count: 1 + rng.below(relative.limit else 3) }
-    })
-
+    family = random_family(edit rng)
     match work_out(sample.rules, family).outcome {
       :solved(_) | :unassigned(:by_rule(_) | :no_rule_for(["mother's brother"])) => {}
       :unassigned(_) => expect family.is_empty()

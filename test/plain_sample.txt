@@ -1,0 +1,93 @@
+# The sample table before it had fractions of the rest or choices. Tests compare with it.
+
+title | Sample table (to be replaced by your teacher's)
+
+relative | husband | at most 1
+relative | wife | at most 4
+relative | son
+relative | daughter
+relative | son's son
+relative | son's daughter
+relative | father | at most 1
+relative | mother | at most 1
+relative | father's father | at most 1
+relative | father's mother | at most 1
+relative | mother's mother | at most 1
+relative | full brother
+relative | full sister
+relative | paternal brother
+relative | paternal sister
+relative | maternal brother
+relative | maternal sister
+relative | brother's son
+relative | father's brother
+relative | mother's brother
+
+group | spouse            | husband, wife
+group | male descendant   | son, son's son
+group | female descendant | daughter, son's daughter
+group | descendant        | male descendant, female descendant
+group | forefather        | father, father's father
+group | grandmother       | father's mother, mother's mother
+group | full sibling      | full brother, full sister
+group | paternal sibling  | paternal brother, paternal sister
+group | maternal sibling  | maternal brother, maternal sister
+group | sibling           | full sibling, paternal sibling, maternal sibling
+group | farther kinsman   | brother's son, father's brother
+group | blood heir        | descendant, forefather, mother, grandmother, sibling, farther kinsman
+
+E1  | son's son, son's daughter         | excluded | son
+E2  | son's daughter                    | excluded | at least 2 daughter and no son's son
+E3  | father's father, father's mother  | excluded | father
+E4  | grandmother                       | excluded | mother
+E5  | maternal sibling                  | excluded | descendant or forefather
+E6  | full sibling, paternal sibling    | excluded | male descendant or father
+E7  | paternal sibling                  | excluded | full brother
+E8  | paternal sibling, farther kinsman | excluded | full sister and female descendant
+E9  | paternal sister                   | excluded | at least 2 full sister and no paternal brother
+E10 | farther kinsman                   | excluded | male descendant or forefather or full brother or paternal brother
+E11 | farther kinsman                   | excluded | paternal sister and female descendant
+E12 | father's brother                  | excluded | brother's son
+E13 | mother's brother                  | excluded | blood heir
+
+F1  | husband          | 1/2 | no descendant | Qur'an 4:12
+F2  | husband          | 1/4 | descendant | Qur'an 4:12
+F3  | wife             | 1/4 | no descendant | Qur'an 4:12
+F4  | wife             | 1/8 | descendant | Qur'an 4:12
+F5  | daughter         | 1/2 | exactly 1 daughter and no son | Qur'an 4:11
+F6  | daughter         | 2/3 | at least 2 daughter and no son | Qur'an 4:11
+F7  | son's daughter   | 1/2 | exactly 1 son's daughter and no daughter or son's son
+F8  | son's daughter   | 2/3 | at least 2 son's daughter and no daughter or son's son
+F9  | son's daughter   | 1/6 | exactly 1 daughter and no son's son | completing two thirds
+F10 | forefather       | 1/6 | descendant
+F11 | mother           | 1/6 | descendant | Qur'an 4:11
+F12 | mother           | 1/6 | at least 2 sibling | Qur'an 4:11
+F13 | mother           | 1/3 | no descendant or spouse and at most 1 sibling | Qur'an 4:11
+F14 | mother           | 1/3 | no descendant or father and at most 1 sibling | Qur'an 4:11
+F15 | mother           | 1/6 | husband and father and no descendant and at most 1 sibling | a third of what the husband leaves
+F16 | mother           | 1/4 | wife and father and no descendant and at most 1 sibling | a third of what the wife leaves
+F17 | grandmother      | 1/6 | always
+F18 | full sister      | 1/2 | exactly 1 full sister and no full brother or descendant | Qur'an 4:176
+F19 | full sister      | 2/3 | at least 2 full sister and no full brother or descendant | Qur'an 4:176
+F20 | paternal sister  | 1/2 | exactly 1 paternal sister and no full sister or paternal brother or descendant
+F21 | paternal sister  | 2/3 | at least 2 paternal sister and no full sister or paternal brother or descendant
+F22 | paternal sister  | 1/6 | exactly 1 full sister and no paternal brother or descendant | completing two thirds
+F23 | maternal sibling | 1/6 | exactly 1 maternal sibling | Qur'an 4:12
+F24 | maternal sibling | 1/3 | at least 2 maternal sibling | Qur'an 4:12
+
+R1 | son x2, daughter                     | remainder | son | Qur'an 4:11
+R2 | son's son x2, son's daughter         | remainder | son's son
+R3 | forefather                           | remainder | no male descendant
+R4 | full brother x2, full sister         | remainder | full brother | Qur'an 4:176
+R5 | full sister                          | remainder | female descendant and no full brother
+R6 | paternal brother x2, paternal sister | remainder | paternal brother
+R7 | paternal sister                      | remainder | female descendant and no paternal brother
+R8 | brother's son                        | remainder | always
+R9 | father's brother                     | remainder | always
+
+A1 | everyone   | reduced   | always | 'awl
+A2 | blood heir | increased | always | radd
+
+T1 | spouse                         | refer | husband and wife | nobody leaves both a husband and a wife
+T2 | full sibling, paternal sibling | refer | father's father | the schools differ on a grandfather with siblings
+T3 | full brother                   | refer | husband and mother or grandmother and at least 2 maternal sibling and no descendant | the schools differ on al-mushtaraka
