@@ -146,7 +146,7 @@ spec fn is_partly_named(portion: Portion, rule: Rule) -> Bool {
 
 spec fn holders_in(base: Split, family: [Member]) -> [Member] {
   family.filter(member => any portion in base.portions {
-    portion.award.rule.ruling is :fixed(_) and portion.award.includes(member.name)
+    portion.holds_fraction() and portion.award.includes(member.name)
   })
 }
 
@@ -229,7 +229,7 @@ fn ways_to_adjust(rules: [Rule], family: [Member], base: Split, is_above_one: Bo
     }
   }
 
-  fixed = base.portions.filter(portion => portion.award.rule.ruling is :fixed(_))
+  fixed = base.portions.filter(portion => portion.holds_fraction())
   holders = family.filter(member => fixed.any(portion => portion.award.includes(member.name)))
   prove holders == holders_in(base, family)
   wanted: Ruling = if is_above_one { :reduced } else { :increased }
@@ -288,8 +288,7 @@ fn give_surplus(base: Split, award: Award) -> Split {
 }
 
 pub fn is_rescaled(portion: Portion, rule: Rule) -> Bool {
-  portion.award.rule.ruling is :fixed(_)
-    and portion.award.takers.any(taker => rule.is_about(taker.name))
+  portion.holds_fraction() and portion.award.takers.any(taker => rule.is_about(taker.name))
 }
 
 // Those whom the rule doesn't name keep their fractions. Those whom it names share the rest, in

@@ -85,3 +85,12 @@ test "a reduction to nothing, or to less, is referred" {
   ])
   expect adjusted(rules, each("a, b", "a, b, c")) fails :leaves_nothing(_)
 }
+
+test "adjustments pass over a fraction of the rest that came to nothing" {
+  fractions = "relative | d\nF | a | 1 | a\nG | b | 1/2 | a\nH | c, d | 1/3 of the rest | a"
+  expect adjusted(abc_rules([fractions, "A | c, d | reduced | a"]), "a, b, c, d") fails :no_rule
+
+  // These don't disagree over c, and the first doesn't part c from d.
+  rules = abc_rules([fractions, "A | a, c | reduced | a", "B | a | reduced | a"])
+  expect adjusted(rules, "a, b, c, d") == "1 + 1 + 0 of 2 by A"
+}

@@ -15,9 +15,13 @@ pub type Referral = no_heirs | by_rule(Rule) | no_rule_for(List<Text>) | disagre
 
 pub fn Award.includes(self, name: Str) -> Bool { @takers.any(taker => taker.name == name) }
 
-// Returns none unless the award is a fixed fraction.
-pub fn Award.fraction(self) -> Fraction? {
+pub fn Award.plain_fraction(self) -> Fraction? {
   if @rule.ruling is :fixed(fraction) { fraction } else { none }
+}
+
+// Returns the award as a fraction of the estate, or none for the remainder.
+pub fn Award.fraction(self, rest: Fraction) -> Fraction? {
+  if @rule.ruling is :of_rest(fraction) { fraction.mul(rest) } else { @plain_fraction() }
 }
 
 // `heirs` are those of the family who aren't excluded.
@@ -28,7 +32,7 @@ pub fn assign(rules: [Rule], family: [Member], heirs: [Member]) -> List<Award> {
   }
 
   claim if succeeds {
-    every award in result { award.rule.ruling is :fixed(_) | :remainder }
+    every award in result { award.rule.ruling.is_share() }
   }
 
   // No heir is left out.
@@ -49,7 +53,7 @@ pub fn assign(rules: [Rule], family: [Member], heirs: [Member]) -> List<Award> {
     fail Referral.by_rule(referred.rule)
   }
 
-  awards = fitting.filter(award => award.rule.ruling is :fixed(_) | :remainder)
+  awards = fitting.filter(award => award.rule.ruling.is_share())
   prove every award in awards { is_founded(award, rules, family, heirs) }
   prove follows_each_rule(awards, rules, family, heirs)
   prove every award in awards { applies(award.rule, family, heirs) } by {
@@ -83,10 +87,10 @@ pub fn assign(rules: [Rule], family: [Member], heirs: [Member]) -> List<Award> {
   awards
 }
 
-// There's one remainder, and a relative has one fixed fraction, though they may have both.
+// There's one remainder, and a relative has one fraction, though they may have both.
 fn compete(a: Award, b: Award) -> Bool {
   if a.rule.ruling is :remainder { return b.rule.ruling is :remainder }
-  b.rule.ruling is :fixed(_) and a.takers.any(taker => b.includes(taker.name))
+  b.rule.ruling.is_fraction() and a.takers.any(taker => b.includes(taker.name))
 }
 
 // There's an heir, no rule reserves the case, no two disagree, and each heir is given something.
@@ -120,16 +124,15 @@ spec fn disagree(a: Rule, b: Rule, family: [Member], heirs: [Member]) -> Bool {
 
 // Both give the remainder, or both give some heir a fraction.
 spec fn overlap(a: Rule, b: Rule, heirs: [Member]) -> Bool {
-  match (a.ruling, b.ruling) {
-    (:remainder, :remainder) => true
-    (:fixed(_), :fixed(_)) => any heir in heirs { a.is_about(heir.name) and b.is_about(heir.name) }
-    else => false
-  }
+  if a.ruling is :remainder { return b.ruling is :remainder }
+  a.ruling.is_fraction()
+    and b.ruling.is_fraction()
+    and any heir in heirs { a.is_about(heir.name) and b.is_about(heir.name) }
 }
 
 spec fn provides_for(name: Str, rules: [Rule], family: [Member]) -> Bool {
   any rule in rules {
-    rule.ruling is :fixed(_) | :remainder and rule.is_met_by(family) and rule.is_about(name)
+    rule.ruling.is_share() and rule.is_met_by(family) and rule.is_about(name)
   }
 }
 
@@ -140,7 +143,7 @@ pub spec fn follows_each_rule(
   heirs: [Member],
 ) -> Bool {
   all_differ(awards, heirs) and every rule in rules {
-    if rule.ruling is :fixed(_) | :remainder and applies(rule, family, heirs) {
+    if rule.ruling.is_share() and applies(rule, family, heirs) {
       any award in awards { agree(award.rule, rule, heirs) }
     }
   }

@@ -36,6 +36,8 @@ test "rules that disagree are referred" {
   (first, second) = each(
     ("a | 1/2", "a | 1/3"),
     ("a | 1/2", "a, b | 1/2"),
+    ("a | 1/2", "a | 1/2 of the rest"),
+    ("a | 1/2 of the rest", "a | 1/3 of the rest"),
     ("a | remainder", "b | remainder"),
     ("a x2, b | remainder", "a, b | remainder"),
   )
@@ -44,6 +46,7 @@ test "rules that disagree are referred" {
 }
 
 test "rules that agree give their fraction once" {
-  rules = abc_rules(["X | a, b | 1/2 | always", "Y | c, b x3, a x3 | 2/4 | b"])
+  of = each("", " of the rest")
+  rules = abc_rules(["X | a, b | 1/2{of} | always", "Y | c, b x3, a x3 | 2/4{of} | b"])
   expect cited(rules, "a, b") == ["X"]
 }

@@ -99,6 +99,20 @@ pub fn Fraction.new(numerator: Nat, denominator: Nat) -> Fraction {
   }
 }
 
+pub fn Fraction.mul(self, other: Fraction) -> Fraction {
+  claim result.is_ratio(
+    @numerator.value() * other.numerator.value(),
+    @denominator.value() * other.denominator.value(),
+  )
+
+  Fraction.new(@numerator.mul(other.numerator), @denominator.mul(other.denominator))
+}
+
+// It equals `part` over `whole`.
+pub spec fn Fraction.is_ratio(self, part: Int, whole: Int) -> Bool {
+  part * @denominator.value() == @numerator.value() * whole
+}
+
 // Returns this fraction of `whole`.
 pub fn Fraction.parts_of(self, whole: Nat) -> Nat {
   proved require divides(@denominator.value(), whole.value())

@@ -103,7 +103,12 @@ fn explain_exclusions(exclusions: [Exclusion], family: [Member]) -> List<Entry> 
 }
 
 fn explain_award(award: Award, family: [Member]) -> Entry {
-  amount: Text = award.fraction()?.text() else "the remainder"
+  amount: Text = match award.rule.ruling {
+    :fixed(fraction) => "{fraction}"
+    :of_rest(fraction) => "{fraction} of the rest"
+    else => "the remainder"
+  }
+
   sharing: Text = if award.takers.any(taker => taker.weight > 1) {
     ", shared {award.takers.map(taker => "{taker.weight}").join(" : ")} a person"
   } else if heads(award.takers) != nat(1) {
@@ -120,8 +125,8 @@ fn explain_award(award: Award, family: [Member]) -> Entry {
 }
 
 fn explain_base(base: Split) -> List<Entry> {
-  fixed = base.portions.filter(portion => portion.award.fraction() is not none)
-  denominators = fixed.filter_map(portion => portion.award.fraction()?.denominator.decimal())
+  fixed = base.portions.filter(portion => portion.holds_fraction())
+  denominators = fixed.filter_map(portion => held_fraction(base, portion)?.denominator.decimal())
   reason: Text = match denominators.size {
     0 => "There are no fixed fractions, so the estate starts as one part."
     1 => "That's the denominator of the only fixed fraction."
@@ -130,7 +135,7 @@ fn explain_base(base: Split) -> List<Entry> {
 
   heading = Entry { subject: "Base", finding: "{base.denominator}", reasons: [reason] }
   [heading] + base.portions.map(portion => {
-    finding = match portion.award.fraction() {
+    finding = match held_fraction(base, portion) {
       some(fraction) => "{fraction} × {base.denominator} = {in_parts(portion.parts)}"
       none if portion.parts.is_zero() => "nothing is left"
       none => "{base.denominator} − {total(fixed)} = {in_parts(portion.parts)}"
@@ -138,6 +143,12 @@ fn explain_base(base: Split) -> List<Entry> {
 
     Entry { subject: holders(portion), finding }
   })
+}
+
+// Returns the fraction of the estate that step 2 gave, if it gave one.
+fn held_fraction(base: Split, portion: Portion) -> Fraction? {
+  if not portion.holds_fraction() { return none }
+  portion.award.plain_fraction() else base.fraction(portion.parts)
 }
 
 fn explain_total(base: Split) -> Entry {
@@ -182,7 +193,7 @@ fn explain_rescaling(base: Split, adjustment: Adjustment) -> List<Entry> {
 
   var written: List<Entry> = [Entry { subject: "New base", finding: "{split.denominator}" }]
   for at, portion in base.portions {
-    fraction = portion.award.fraction() else continue
+    fraction = held_fraction(base, portion) else continue
     change = if not is_rescaled(portion, rule) {
       "keeps {fraction}"
     } else if portion.parts == asked {

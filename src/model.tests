@@ -8,7 +8,15 @@ import ./working { Outcome, work_out }
 const names = ["a", "b", "c"]
 const outsiders = ["treasury", "the poor"]
 
-type Kind = excluded | twelfths(Int) | remainder | reduced | increased | surplus(Size) | refer
+type Kind =
+  | excluded
+  | twelfths(Int)
+  | twelfths_of_rest(Int)
+  | remainder
+  | reduced
+  | increased
+  | surplus(Size)
+  | refer
 
 // A weight of 0 leaves that relative out. The row applies if there are `low` to `high` of
 // `counted`.
@@ -24,12 +32,23 @@ fn Ratio.plus(self, other: Ratio) -> Ratio {
   ratio(@over * other.under + other.over * @under, @under * other.under)
 }
 
+fn Ratio.times(self, other: Ratio) -> Ratio { ratio(@over * other.over, @under * other.under) }
+
+const nothing = ratio(0, 1)
+
+// This is below zero if they add up to more than one.
+fn one_minus(amounts: [Ratio]) -> Ratio {
+  var left = ratio(1, 1)
+  for amount in amounts { left = left.plus(ratio(-amount.over, amount.under)) }
+  left
+}
+
+fn left_after(amounts: [Ratio]) -> Ratio {
+  if one_minus(amounts).over > 0 { one_minus(amounts) } else { nothing }
+}
+
 // A row that applies, and what fraction of it goes to one person of each kind.
 type Grant { kind: Kind, cuts: List<Ratio> }
-
-fn Grant.twelfths(self) -> Int {
-  if @kind is :twelfths(n) { n } else { 0 }
-}
 
 fn Grant.reaches(self, who: Size) -> Bool { @cuts[who].over > 0 }
 
@@ -46,6 +65,15 @@ fn grants(rows: [Row], counts: [Int]) -> List<Grant> {
   found
 }
 
+// Returns each grant's fraction of the estate, before any adjustment.
+fn amounts_of(fixed: [Grant]) -> List<Ratio> {
+  plain = fixed.map(grant => if grant.kind is :twelfths(n) { ratio(n, 12) } else { nothing })
+  List.filled_by(fixed.size, at => {
+    :twelfths_of_rest(n) = fixed[at].kind else return plain[at]
+    ratio(n, 12).times(left_after(plain))
+  })
+}
+
 // Returns what one a, one b, one c and each outsider get, or none if the case is for the teacher.
 fn model(all_rows: [Row], counts: [Int]) -> List<Ratio>? {
   rows = all_rows.filter(row => row.low <= counts[row.counted] <= row.high)
@@ -54,7 +82,7 @@ fn model(all_rows: [Row], counts: [Int]) -> List<Ratio>? {
   })
 
   given = grants(rows, heirs)
-  fixed = given.filter(grant => grant.kind is :twelfths(_))
+  fixed = given.filter(grant => grant.kind is :twelfths(_) | :twelfths_of_rest(_))
   rest = given.filter(grant => grant.kind is :remainder)
   if heirs.sum() == 0 or rest.size > 1 or given.any(grant => grant.kind is :refer) { return none }
   for who in 0..3 {
@@ -62,52 +90,48 @@ fn model(all_rows: [Row], counts: [Int]) -> List<Ratio>? {
     if heirs[who] > 0 and not (fixed + rest).any(grant => grant.reaches(who)) { return none }
   }
 
-  left = 12 - fixed.sum(grant => grant.twelfths())
-  var amounts =
-    fixed.map(grant => ratio(grant.twelfths(), 12)) + rest.map(_ => ratio(max(left, 0), 12))
-  var shares = List.filled(5, ratio(0, 1))
-  if left < 0 or (left > 0 and rest.is_empty()) {
-    holders = List.filled_by(3, who => if fixed.any(grant => grant.reaches(who)) { 1 } else { 0 })
-    wanted: Kind = if left < 0 { :reduced } else { :increased }
+  var amounts = amounts_of(fixed), shares = List.filled(5, nothing)
+  left = one_minus(amounts)
+  if not rest.is_empty() { amounts.push(left_after(amounts)) }
+  if left.over < 0 or (left.over > 0 and rest.is_empty()) {
+    held = List.filled_by(fixed.size, at => at).filter(at => amounts[at] != nothing)
+    holders = List.filled_by(3, who => if held.any(at => fixed[at].reaches(who)) { 1 } else { 0 })
+    wanted: Kind = if left.over < 0 { :reduced } else { :increased }
     ways = grants(rows, holders).filter(grant => grant.kind == wanted)
     claimants = [0, 1].filter(outsider => rows.any(row => row.kind == :surplus(outsider)))
-    if left > 0 and not claimants.is_empty() {
+    if left.over > 0 and not claimants.is_empty() {
       if ways.size + claimants.size > 1 { return none }
-      shares[3 + claimants[0]] = ratio(left, 12)
+      shares[3 + claimants[0]] = left
     } else {
       [way] = ways else return none
-      amounts = try spread(left, fixed, way) + rest.map(_ => ratio(0, 1))
+      amounts = try spread(left, fixed, amounts, way) + rest.map(_ => nothing)
     }
   }
 
   for at, grant in fixed + rest {
-    for who, cut in grant.cuts {
-      shares[who] =
-        shares[who].plus(ratio(amounts[at].over * cut.over, amounts[at].under * cut.under))
-    }
+    for who, cut in grant.cuts { shares[who] = shares[who].plus(amounts[at].times(cut)) }
   }
 
   shares
 }
 
-// Spreads a gain or a loss, in twelfths, over the fractions that `way` reaches.
-fn spread(gain: Int, fixed: [Grant], way: Grant) -> List<Ratio>? {
+// Spreads a gain or a loss over the fractions that `way` reaches.
+fn spread(gain: Ratio, fixed: [Grant], amounts: [Ratio], way: Grant) -> List<Ratio>? {
   is_hit = fixed.map(grant => [0, 1, 2].any(who => grant.reaches(who) and way.reaches(who)))
-  var asked = 0
+  var asked = nothing
   for at, grant in fixed {
-    if not is_hit[at] { continue }
+    if not is_hit[at] or amounts[at] == nothing { continue }
     if [0, 1, 2].any(who => grant.reaches(who) and not way.reaches(who)) { return none }
-    asked += grant.twelfths()
+    asked = asked.plus(amounts[at])
   }
 
-  if asked + gain <= 0 { return none }
-  List.filled_by(fixed.size, at => {
-    ratio(fixed[at].twelfths() * if is_hit[at] { asked + gain } else { asked }, 12 * asked)
-  })
+  if asked.plus(gain).over <= 0 { return none }
+  scale = asked.plus(gain).times(ratio(asked.under, asked.over))
+  List.filled_by(fixed.size, at => if is_hit[at] { amounts[at].times(scale) } else { amounts[at] })
 }
 
-fn random_row(edit rng: random.Rng) -> Row {
-  kind: Kind = match rng.below(30) {
+fn random_plain_kind(edit rng: random.Rng) -> Kind {
+  match rng.below(30) {
     0 => :refer
     1..=2 => :excluded
     3..=6 => :remainder
@@ -116,8 +140,15 @@ fn random_row(edit rng: random.Rng) -> Row {
     16..=17 => :surplus(rng.below(2))
     else => :twelfths(1 + rng.below(12))
   }
+}
 
-  top_weight = if kind is :twelfths(_) | :remainder { 3 } else { 1 }
+fn random_share(edit rng: random.Rng) -> Kind {
+  n = [2, 3, 4, 6, 8, 12][rng.below(6)]
+  [Kind.twelfths(n), :twelfths_of_rest(n), :remainder][rng.below(3)]
+}
+
+fn random_row(kind: Kind, edit rng: random.Rng) -> Row {
+  top_weight = if kind is :twelfths(_) | :twelfths_of_rest(_) | :remainder { 3 } else { 1 }
   var weights = List.filled(3, 0)
   for _ in 0..=rng.below(3) { weights[rng.below(3)] = 1 + rng.below(top_weight) }
   Row { kind, weights, counted: rng.below(3), low: rng.below(2), high: 1 + rng.below(8) }
@@ -128,6 +159,7 @@ fn Row.written(self, label: Int) -> Text {
   who: Text = if @kind is :surplus(outsider) { outsiders[outsider] } else { named.join(", ") }
   ruling: Text = match @kind {
     :twelfths(n) => "{n}/12"
+    :twelfths_of_rest(n) => "{n}/12 of the rest"
     :surplus(_) => "surplus"
     else => "{@kind}"
   }
@@ -195,7 +227,7 @@ fn ending_of(outcome: Outcome) -> Ending {
 test "random tables give the model's shares, and its referrals" {
   var rng = random.new(1), endings = Map<Ending, Int>()
   for _ in 0..10_000 {
-    rows = List.filled_by(2 + rng.below(5), _ => random_row(edit rng))
+    rows = List.filled_by(2 + rng.below(5), _ => random_row(random_plain_kind(edit rng), edit rng))
     endings.increment(compare_with_model(rows, List.filled_by(3, _ => rng.below(4))))
   }
 
@@ -205,6 +237,41 @@ test "random tables give the model's shares, and its referrals" {
 
   // Even the rarest kind of referral has come up.
   expect Ending.all.filter(ending => not endings.has(ending)) == []
+}
+
+// Most relatives get a share of their own, so that few of these tables are referred at once.
+fn random_rich_table(edit rng: random.Rng) -> List<Row> {
+  var rows = List.filled_by(rng.below(3), _ => random_row(random_plain_kind(edit rng), edit rng))
+  below_one: Kind = if rng.below(3) == 0 { :surplus(0) } else { :increased }
+  for kind in [random_share(edit rng), :remainder, :reduced, below_one] {
+    if rng.below(2) == 0 { rows.push(random_row(kind, edit rng)) }
+  }
+
+  for who in 0..3 {
+    if rng.below(4) == 0 { continue }
+    kind = random_share(edit rng)
+    weights = List.filled_by(3, other => if other == who { 1 } else { 0 })
+    rows.push(Row { kind, weights, counted: who, low: 0, high: 3 })
+  }
+
+  rows
+}
+
+test "tables that draw on the rest give the model's shares, with their rules in any order" {
+  var rng = random.new(10), endings = Map<Ending, Int>()
+  for _ in 0..5000 {
+    var rows = random_rich_table(edit rng)
+    counts = List.filled_by(3, _ => rng.below(4))
+    endings.increment(compare_with_model(rows, counts))
+    expected = model(rows, counts)
+    rng.shuffle(edit rows)
+    _ = compare_with_model(rows, counts)
+    expect model(rows, counts) == expected
+  }
+
+  for ending in [Ending.whole, :reduced, :increased, :surplus] {
+    expect (endings.get(ending) else 0) >= 20
+  }
 }
 
 test "the sample table refers only the cases that it means to" {

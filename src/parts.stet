@@ -7,32 +7,48 @@ import ./exact { Fraction, divides, least_common_multiple, nat }
 pub data Split { denominator: Nat, portions: List<Portion> } where not denominator.is_zero()
 pub data Portion { award: Award, parts: Nat }
 
+// This is false for the remainder, and for a fraction of the rest that came to nothing.
+pub fn Portion.holds_fraction(self) -> Bool {
+  @award.rule.ruling.is_fraction() and not @parts.is_zero()
+}
+
 pub spec fn sum_of(portions: [Portion]) -> Int { portions.sum(portion => portion.parts.value()) }
 
 pub spec fn Split.is_whole(self) -> Bool { sum_of(@portions) == @denominator.value() }
 
-// Each fixed portion is exactly its rule's fraction of the estate.
+// Each fraction is exactly what its ruling says, of the estate or of the rest.
 pub spec fn Split.has_exact_fractions(self) -> Bool {
   every portion in @portions {
-    if portion.award.rule.ruling is :fixed(fraction) {
-      portion.parts.value() * fraction.denominator.value()
-        == fraction.numerator.value() * @denominator.value()
+    match portion.award.rule.ruling {
+      :fixed(fraction) => fraction.is_ratio(portion.parts.value(), @denominator.value())
+      :of_rest(fraction) => fraction.is_ratio(portion.parts.value(), @rest_parts())
+      else => true
     }
   }
 }
 
-// The remainder is all that the fixed fractions leave, or nothing if they leave none.
 pub spec fn Split.has_exact_remainder(self) -> Bool {
-  fixed = @portions.sum(fixed_parts)
   every portion in @portions {
-    if portion.award.rule.ruling is :remainder {
-      portion.parts.value() == max(@denominator.value() - fixed, 0)
-    }
+    if portion.award.rule.ruling is :remainder { portion.parts.value() == @remainder_parts() }
   }
 }
 
-spec fn fixed_parts(portion: Portion) -> Int {
+// The rest is all that the plain fractions leave, or nothing if they leave none.
+pub spec fn Split.rest_parts(self) -> Int {
+  max(@denominator.value() - @portions.sum(plain_parts), 0)
+}
+
+// The remainder is what's left after the fractions of the rest too.
+pub spec fn Split.remainder_parts(self) -> Int {
+  max(@denominator.value() - @portions.sum(fraction_parts), 0)
+}
+
+spec fn plain_parts(portion: Portion) -> Int {
   if portion.award.rule.ruling is :fixed(_) { portion.parts.value() } else { 0 }
+}
+
+spec fn fraction_parts(portion: Portion) -> Int {
+  if portion.award.rule.ruling is :fixed(_) | :of_rest(_) { portion.parts.value() } else { 0 }
 }
 
 pub spec fn Split.has_awards_of(self, other: Split) -> Bool {
@@ -59,39 +75,29 @@ pub fn total(portions: [Portion]) -> Nat {
 // Returns what fraction of the estate so many parts are.
 pub fn Split.fraction(self, parts: Nat) -> Fraction { Fraction.new(parts, @denominator) }
 
-// Puts the fixed fractions over their lowest common denominator. The remainder is what they leave,
-// which may be nothing.
+// Puts the fractions over their lowest common denominator. The remainder is what they leave, which
+// may be nothing.
 pub fn find_base(awards: [Award]) -> Split {
   claim result.has_exact_fractions() and result.has_exact_remainder()
   claim result.portions.map(portion => portion.award) == awards
 
-  fractions = awards.filter_map(award => award.fraction())
-  denominator = least_common_multiple(fractions.map(fraction => fraction.denominator))
-  var taken = nat(0)
-  for fraction in fractions { taken = taken.add(fraction.parts_of(denominator)) }
-  left = denominator.checked_sub(taken) else nat(0)
-  portions = awards.map(award => {
-    parts = if award.fraction() is some(fraction) { fraction.parts_of(denominator) } else { left }
-    Portion { award, parts }
+  (rest_parts, plain_base) = left_by(awards.filter_map(award => award.plain_fraction()))
+  rest = Fraction.new(rest_parts, plain_base)
+  fractions = awards.map(award => award.fraction(rest))
+  (left, denominator) = left_by(fractions.filter_map(fraction => fraction))
+  portions = List.filled_by(awards.size, at => {
+    Portion { award: awards[at], parts: fractions[at]?.parts_of(denominator) else left }
   })
 
-  proof sum_of_fixed(awards, portions, denominator)
-  prove taken.value() == fractions.sum(fraction => fraction.times(denominator))
   Split { denominator, portions }
 }
 
-proof fn sum_of_fixed(awards: [Award], portions: [Portion], whole: Nat) {
-  require awards.size == portions.size
-  require every at, award in awards {
-    fixed_parts(portions[at]) == (award.fraction()?.times(whole) else 0)
-  }
-
-  claim portions.sum(fixed_parts)
-    == awards.filter_map(award => award.fraction()).sum(fraction => fraction.times(whole))
-
-  if awards.size > 0 {
-    sum_of_fixed(awards[..awards.size - 1], portions[..awards.size - 1], whole)
-  }
+// Returns how many parts the fractions leave, and out of how many.
+fn left_by(fractions: [Fraction]) -> (Nat, Nat) {
+  denominator = least_common_multiple(fractions.map(fraction => fraction.denominator))
+  var taken = nat(0)
+  for fraction in fractions { taken = taken.add(fraction.parts_of(denominator)) }
+  (denominator.checked_sub(taken) else nat(0), denominator)
 }
 
 // If some portions are multiplied by one number and the rest by another, so are their sums.

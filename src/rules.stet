@@ -33,11 +33,17 @@ pub data Named { name: Text, weight: Count = 1 }
 pub type Ruling =
   | excluded
   | fixed(Fraction)  // Those named share this fraction of the estate.
-  | remainder  // They share what the fixed fractions leave.
+  | of_rest(Fraction)  // They share this fraction of what the plain, `fixed` fractions leave.
+  | remainder  // They share what all of the fractions leave.
   | reduced  // If the total is above one, their fractions shrink in proportion.
   | increased  // If it's below one, their fractions grow in proportion.
   | surplus  // If it's below one, the rest goes to the one named, who is outside the family.
   | refer  // The teacher decides the case.
+
+// A relative may have just one ruling of these kinds.
+pub fn Ruling.is_fraction(self) -> Bool { self is :fixed(_) | :of_rest(_) }
+
+pub fn Ruling.is_share(self) -> Bool { @is_fraction() or self is :remainder }
 
 // The teacher's own words, for citing the rule.
 pub data Wording { who: Text = "", ruling: Text = "", condition: Text = "", source: Text = "" }

@@ -138,14 +138,16 @@ fn Reader.add_rule(edit self, id: Str, take wording: Wording) {
 
   ruling = parse_ruling(wording.ruling)
   named = if ruling is :surplus { @parse_outsider(wording.who) } else { @parse_who(wording.who) }
-  if named.any(one => one.weight != 1) and ruling is not (:fixed(_) | :remainder) {
-    fail misplaced_weight
-  }
+  if named.any(one => one.weight != 1) and not ruling.is_share() { fail misplaced_weight }
 
   @rules[key] = Rule { id, named, ruling, conditions: @parse_when(wording.condition), wording }
 }
 
 fn parse_ruling(text: Str) -> Ruling {
+  if text.strip_suffix(" of the rest") is some(fraction) {
+    return :of_rest(parse_fraction(fraction))
+  }
+
   match text {
     "excluded" => :excluded
     "remainder" => :remainder
@@ -163,7 +165,8 @@ fn parse_fraction(text: Str) -> Fraction {
     Nat.parse_decimal(above.trim()),
     Nat.parse_decimal((below else "1").trim()),
   ) else {
-    rulings = "a fraction, excluded, remainder, reduced, increased, surplus or refer"
+    rulings =
+      "a fraction, FRACTION of the rest, excluded, remainder, reduced, increased, surplus or refer"
     fail Mistake { message: "the ruling \"{text}\" should be {rulings}" }
   }
 

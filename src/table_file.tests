@@ -82,6 +82,9 @@ test "a mistake is explained, with its line" {
     ("F1 | wife | 0.5 | son", "the ruling \"0.5\" should be"),
     ("F1 | wife | -1/2 | son", "the ruling \"-1/2\" should be"),
     ("F1 | wife | 1/0 | son", "a fraction has to be"),
+    ("F1 | wife | 1/0 of the rest | son", "a fraction has to be"),
+    ("F1 | wife | 4/3 of the rest | son", "a fraction has to be"),
+    ("F1 | wife | half of the rest | son", "the ruling \"half\" should be"),
     ("F1 | wife | 0/8 | son", "a fraction has to be"),
     ("F1 | wife | 9/8 | son", "a fraction has to be"),
     ("R1 | son x0 | remainder | son", "a limit or a weight can't be 0"),

@@ -107,7 +107,7 @@ spec fn is_base_for(base: Split, rules: [Rule], family: [Member]) -> Bool {
     and base.has_exact_fractions()
     and base.has_exact_remainder()
     and every award in given {
-      award.rule.ruling is :fixed(_) | :remainder and awards.is_founded(award, rules, family, heirs)
+      award.rule.ruling.is_share() and awards.is_founded(award, rules, family, heirs)
     }
 }
 

@@ -66,3 +66,35 @@ test "a denominator may be larger than 64 bits" {
   expect answer("a, b, 998244353 c", rules)
     == "998244368971909710889394239: 998244361984199177 998244359987710471 1000000014000000047"
 }
+
+// Gives the aunt (a) and the uncle (b) these rulings, and the cousin (c) 2/3 of the rest.
+fn cousins_table(aunt: Str = "1/2", uncle: Str = "2/3 of the rest", more: Str = "") -> List<Rule> {
+  abc_rules([
+    "F1 | a | {aunt} | always",
+    "F2 | b | {uncle} | always",
+    "F3 | c | 2/3 of the rest | always",
+    "A1 | everyone | reduced | always",
+    "A2 | everyone | increased | always",
+    more,
+  ])
+}
+
+test "fractions of the rest draw on the same rest, and are adjusted like any other" {
+  expect answer("a, b", cousins_table()) == "5: 3 2"
+  expect answer("a, b, c", cousins_table()) == "7: 3 2 2"
+}
+
+test "a fraction of no rest is listed with nothing" {
+  expect answer("a, b, c", cousins_table(aunt: "1")) == "1: 1 0 0"
+}
+
+test "different rulings disagree, though their amounts match" {
+  rules = cousins_table(more: "F4 | b | 1/3 | always")
+  expect work_out(rules, family_of("a, b")).outcome is :unassigned(:disagreement(_, _))
+}
+
+test "a fraction of the rest is shared by weight, and the remainder comes after it" {
+  rules =
+    abc_rules(["F | a | 1/4 | a", "G | b x2, c | 1/2 of the rest | a", "R | a | remainder | a"])
+  expect answer("a, b, c", rules) == "8: 5 2 1"
+}

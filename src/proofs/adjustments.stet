@@ -60,7 +60,7 @@ proof fn alike_rules_work_alike(a: Rule, b: Rule, family: [Member], base: Split)
   if a.ruling is :surplus { return }
   prove every portion in base.portions {
     every taker in portion.award.takers {
-      if portion.award.rule.ruling is :fixed(_) { a.is_about(taker.name) == b.is_about(taker.name) }
+      if portion.holds_fraction() { a.is_about(taker.name) == b.is_about(taker.name) }
     }
   }
 

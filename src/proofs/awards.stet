@@ -147,7 +147,7 @@ proof fn awards_reach_those_provided_for(
 ) {
   require follows_each_rule(awards, rules, family, heirs)
   require every award in awards {
-    is_founded(award, rules, family, heirs) and award.rule.ruling is :fixed(_) | :remainder
+    is_founded(award, rules, family, heirs) and award.rule.ruling.is_share()
   }
 
   claim every heir in heirs {
