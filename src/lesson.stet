@@ -1,11 +1,11 @@
 // Writes a problem's working out step by step, as a student would on paper.
 import big { Nat }
 import ./adjustments { Adjustment, is_rescaled }
-import ./awards { Award }
 import ./division { Division, Share, heads, needed_multiplier }
 import ./entries { Entry, cite, list_in_words }
 import ./exact { Fraction, gcd, nat }
 import ./exclusions { Exclusion }
+import ./fraction_entries { explain_fractions }
 import ./parts { Portion, Split, total }
 import ./rules { Count, Member, Rule }
 import ./working { Solution, Working, work_out }
@@ -73,7 +73,7 @@ pub fn Lesson.entries(self, step: Step) -> List<Entry> {
     (:fractions, :unassigned(referral)) => [entries.refer_assignment(referral, @family)]
     (_, :unassigned(_)) => [not_reached(:fractions)]
     (:fractions, :unadjusted(base, _) | :solved(Solution { base, .. })) =>
-      base.portions.map(portion => explain_award(portion.award, @family))
+      explain_fractions(base, @family)
     (:base, :unadjusted(base, _) | :solved(Solution { base, .. })) => explain_base(base)
     (:adjustment, :unadjusted(base, referral)) => [
       explain_total(base),
@@ -82,7 +82,7 @@ pub fn Lesson.entries(self, step: Step) -> List<Entry> {
     (_, :unadjusted(_, _)) => [not_reached(:adjustment)]
     (:adjustment, :solved(solution)) => explain_adjustment(solution, @family)
     (:whole_parts, :solved(solution)) => explain_enlargement(solution)
-    (:shares, :solved(solution)) => explain_division(solution.division)
+    (:shares, :solved(solution)) => explain_division(solution.division, solution.base)
   }
 }
 
@@ -100,28 +100,6 @@ fn explain_exclusions(exclusions: [Exclusion], family: [Member]) -> List<Entry> 
     finding: "excluded by rule {exclusion.rule.id}",
     reasons: [cite(exclusion.rule, family)],
   })
-}
-
-fn explain_award(award: Award, family: [Member]) -> Entry {
-  amount: Text = match award.rule.ruling {
-    :fixed(fraction) => "{fraction}"
-    :of_rest(fraction) => "{fraction} of the rest"
-    else => "the remainder"
-  }
-
-  sharing: Text = if award.takers.any(taker => taker.weight > 1) {
-    ", shared {award.takers.map(taker => "{taker.weight}").join(" : ")} a person"
-  } else if heads(award.takers) != nat(1) {
-    ", shared equally"
-  } else {
-    ""
-  }
-
-  Entry {
-    subject: list_in_words(award.takers.map(taker => taker.name)),
-    finding: "{amount}{sharing}, by rule {award.rule.id}",
-    reasons: [cite(award.rule, family)],
-  }
 }
 
 fn explain_base(base: Split) -> List<Entry> {
@@ -268,17 +246,20 @@ fn explain_heads(portion: Portion) -> Entry {
   }
 }
 
-fn explain_division(division: Division) -> List<Entry> {
+fn explain_division(division: Division, base: Split) -> List<Entry> {
   terms = division.shares.map(share => times(share.count, share.parts_each))
   finding = "{terms.join(" + ")} = {in_parts(division.denominator)}, the whole estate"
-  division.shares.map(share => explain_share(share, division.denominator))
+  division.shares.map(share => explain_share(share, division.denominator, base))
     + [Entry { subject: "Total", finding }]
 }
 
-fn explain_share(share: Share, denominator: Nat) -> Entry {
+fn explain_share(share: Share, denominator: Nat, base: Split) -> Entry {
   fraction = Fraction.new(share.parts_each, denominator)
   finding: Text = if share.parts_each.is_zero() {
-    "nothing, as no remainder is left"
+    draws_on_rest = base.portions.any(
+      portion => portion.award.rule.ruling is :of_rest(_) and portion.award.includes(share.name)
+    )
+    "nothing, as no {if draws_on_rest { "rest" } else { "remainder" }} is left"
   } else if share.count == 1 {
     "{fraction}, or {in_parts(share.parts_each)} of {denominator}"
   } else {

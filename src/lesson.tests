@@ -215,3 +215,26 @@ test "a table with no fraction of the rest and no choice keeps its working, word
   expect codec.hex(written.digest())
     == "d4ff788e6c4a2c2ac58fc373f04ee108b464e086edf7c41d9b6f108e20a73817"
 }
+
+test "a fraction of the rest is counted in the base in its lowest terms" {
+  expect headlines("wife, father, mother", :base) == [
+    "Base: 4",
+    "wife: 1/4 × 4 = 1 part",
+    "mother: 1/4 × 4 = 1 part",
+    "father (remainder): 4 − 2 = 2 parts",
+  ]
+}
+
+test "a fraction of no rest is listed with nothing, and left out of an adjustment" {
+  rules = abc_rules([
+    "F | a | 1 | a",
+    "G | b | 1/2 | a",
+    "H | c | 1/3 of the rest | a",
+    "A | everyone | reduced | a",
+  ])
+  expect entries_of("a, b, c", :base, rules)[0].reasons
+    == ["That's the least common multiple of 1 and 2."]
+  expect headlines("a, b, c", :base, rules).has("c: nothing is left")
+  expect entries_of("a, b, c", :adjustment, rules).all(entry => entry.subject != "c")
+  expect headlines("a, b, c", :shares, rules).has("c: nothing, as no rest is left")
+}

@@ -72,6 +72,8 @@ pub fn total(portions: [Portion]) -> Nat {
   sum
 }
 
+pub fn Split.awards(self) -> List<Award> { @portions.map(portion => portion.award) }
+
 // Returns what fraction of the estate so many parts are.
 pub fn Split.fraction(self, parts: Nat) -> Fraction { Fraction.new(parts, @denominator) }
 
@@ -81,8 +83,7 @@ pub fn find_base(awards: [Award]) -> Split {
   claim result.has_exact_fractions() and result.has_exact_remainder()
   claim result.portions.map(portion => portion.award) == awards
 
-  (rest_parts, plain_base) = left_by(awards.filter_map(award => award.plain_fraction()))
-  rest = Fraction.new(rest_parts, plain_base)
+  rest = rest_after(awards)
   fractions = awards.map(award => award.fraction(rest))
   (left, denominator) = left_by(fractions.filter_map(fraction => fraction))
   portions = List.filled_by(awards.size, at => {
@@ -90,6 +91,11 @@ pub fn find_base(awards: [Award]) -> Split {
   })
 
   Split { denominator, portions }
+}
+
+pub fn rest_after(awards: [Award]) -> Fraction {
+  (left, denominator) = left_by(awards.filter_map(award => award.plain_fraction()))
+  Fraction.new(left, denominator)
 }
 
 // Returns how many parts the fractions leave, and out of how many.

@@ -1,5 +1,6 @@
 // Problems from the textbooks, worked with the sample table.
-import ./classroom { abc_rules, family_of, sample }
+import random
+import ./classroom { abc_rules, family_of, plain_sample, random_family, sample }
 
 // Returns the denominator, and the parts for one person of each kind, in the family's order.
 fn answer(text: Str, rules: [Rule] = sample.rules) -> Text {
@@ -51,6 +52,17 @@ test "cases that the sample leaves to the teacher" {
     "husband, mother, full brother, 2 maternal brother",
   )
   expect answer(family) == "referred"
+}
+
+test "every family that the plain sample solved keeps its shares" {
+  var rng = random.new(11)
+  for _ in 0..5000 {
+    family = random_family(edit rng)
+    :solved(before) = work_out(plain_sample.rules, family).outcome else continue
+    expect work_out(sample.rules, family).outcome is :solved(now)
+      and now.division.shares.sorted_by(share => share.name)
+        == before.division.shares.sorted_by(share => share.name)
+  }
 }
 
 test "a table with no rules decides nothing" { expect answer("son", []) == "referred" }

@@ -71,8 +71,7 @@ F11 | mother           | 1/6 | descendant | Qur'an 4:11
 F12 | mother           | 1/6 | at least 2 sibling | Qur'an 4:11
 F13 | mother           | 1/3 | no descendant or spouse and at most 1 sibling | Qur'an 4:11
 F14 | mother           | 1/3 | no descendant or father and at most 1 sibling | Qur'an 4:11
-F15 | mother           | 1/6 | husband and father and no descendant and at most 1 sibling | a third of what the husband leaves
-F16 | mother           | 1/4 | wife and father and no descendant and at most 1 sibling | a third of what the wife leaves
+F15 | mother           | 1/3 of the rest | spouse and father and no descendant and at most 1 sibling | the two cases of Umar
 F17 | grandmother      | 1/6 | always
 F18 | full sister      | 1/2 | exactly 1 full sister and no full brother or descendant | Qur'an 4:176
 F19 | full sister      | 2/3 | at least 2 full sister and no full brother or descendant | Qur'an 4:176
