@@ -1,27 +1,40 @@
 // Step 2: who takes a fixed fraction, and who takes the remainder.
 import ./exact { Fraction, divides, divides_times_euclid, euclid, euclid_divides }
-import ./rules { Count, Member, Rule }
+import ./rules { Count, Member, Rule, Ruling }
 
 part proofs/awards
 
-// What one rule gives, and those in this family who share it.
-pub data Award { rule: Rule, takers: List<Taker> } where takers.size > 0
+// What one rule gives, and those in this family who share it. `ruling` is the rule's own, until
+// a choice is replaced by the option that won.
+pub data Award { rule: Rule, ruling: Ruling, takers: List<Taker> } where takers.size > 0
 pub data Taker { name: Text, count: Count, weight: Count }
 
 pub spec fn Taker.holder(self) -> Member { Member { name: @name, count: @count } }
 
 // Why the teacher has to say who takes what.
-pub type Referral = no_heirs | by_rule(Rule) | no_rule_for(List<Text>) | disagreement(Rule, Rule)
+pub type Referral =
+  | no_heirs
+  | by_rule(Rule)
+  | no_rule_for(List<Text>)
+  | disagreement(Rule, Rule)
+  | two_choices(Rule, Rule)  // They give choices to different kinds of heir.
+  | no_remainder(Rule)  // Its choice lists the remainder, but no rule gives that heir a part in it.
+
+// Returns none if the rule names none of them.
+pub fn Award.among(heirs: [Member], rule: Rule) -> Award? {
+  takers = takers_among(heirs, rule)
+  if takers.is_empty() { none } else { Award { rule, ruling: rule.ruling, takers } }
+}
 
 pub fn Award.includes(self, name: Str) -> Bool { @takers.any(taker => taker.name == name) }
 
 pub fn Award.plain_fraction(self) -> Fraction? {
-  if @rule.ruling is :fixed(fraction) { fraction } else { none }
+  if @ruling is :fixed(fraction) { fraction } else { none }
 }
 
 // Returns the award as a fraction of the estate, or none for the remainder.
 pub fn Award.fraction(self, rest: Fraction) -> Fraction? {
-  if @rule.ruling is :of_rest(fraction) { fraction.mul(rest) } else { @plain_fraction() }
+  if @ruling is :of_rest(fraction) { fraction.mul(rest) } else { @plain_fraction() }
 }
 
 // `heirs` are those of the family who aren't excluded.
@@ -81,6 +94,7 @@ pub fn assign(rules: [Rule], family: [Member], heirs: [Member]) -> List<Award> {
     followed_rules_agree(a, b, awards, heirs)
   }
 
+  check_choices(awards)
   proof awards_reach_those_provided_for(awards, rules, family, heirs)
   left_out = heirs.filter(heir => not awards.any(award => award.includes(heir.name)))
   if not left_out.is_empty() { fail Referral.no_rule_for(left_out.map(heir => heir.name)) }
@@ -90,10 +104,22 @@ pub fn assign(rules: [Rule], family: [Member], heirs: [Member]) -> List<Award> {
 // There's one remainder, and a relative has one fraction, though they may have both.
 fn compete(a: Award, b: Award) -> Bool {
   if a.rule.ruling is :remainder { return b.rule.ruling is :remainder }
-  b.rule.ruling.is_fraction() and a.takers.any(taker => b.includes(taker.name))
+  b.rule.ruling.is_fraction() and share_a_taker(a, b)
 }
 
-// There's an heir, no rule reserves the case, no two disagree, and each heir is given something.
+fn check_choices(awards: [Award]) {
+  choices = awards.filter(award => award.ruling is :best_of(_))
+  choice = choices.first() else return
+  if choices.get(1) is some(second) { fail Referral.two_choices(choice.rule, second.rule) }
+
+  has_part = awards.any(award => award.ruling is :remainder and share_a_taker(choice, award))
+  if choice.ruling.lists_remainder() and not has_part { fail Referral.no_remainder(choice.rule) }
+}
+
+fn share_a_taker(a: Award, b: Award) -> Bool { a.takers.any(taker => b.includes(taker.name)) }
+
+// There's an heir, no rule reserves the case, no two disagree, each heir is given something, and
+// any choice can be made.
 pub spec fn is_settled(rules: [Rule], family: [Member], heirs: [Member]) -> Bool {
   is_reserved = any rule in rules { rule.ruling is :refer and applies(rule, family, heirs) }
   is_disputed = any a in rules {
@@ -101,7 +127,38 @@ pub spec fn is_settled(rules: [Rule], family: [Member], heirs: [Member]) -> Bool
   }
 
   is_covered = every heir in heirs { provides_for(heir.name, rules, family) }
-  heirs.size > 0 and not is_reserved and not is_disputed and is_covered
+  heirs.size > 0
+    and not is_reserved
+    and not is_disputed
+    and is_covered
+    and can_choose(rules, family, heirs)
+}
+
+spec fn can_choose(rules: [Rule], family: [Member], heirs: [Member]) -> Bool {
+  every a in rules {
+    not lacks_remainder(a, rules, family, heirs)
+      and every b in rules { not are_two_choices(a, b, family, heirs) }
+  }
+}
+
+spec fn are_two_choices(a: Rule, b: Rule, family: [Member], heirs: [Member]) -> Bool {
+  a.ruling is :best_of(_)
+    and b.ruling is :best_of(_)
+    and applies(a, family, heirs)
+    and applies(b, family, heirs)
+    and not share_an_heir(a, b, heirs)
+}
+
+spec fn lacks_remainder(choice: Rule, rules: [Rule], family: [Member], heirs: [Member]) -> Bool {
+  has_part = any rule in rules {
+    rule.ruling is :remainder and rule.is_met_by(family) and share_an_heir(choice, rule, heirs)
+  }
+
+  choice.ruling.lists_remainder() and applies(choice, family, heirs) and not has_part
+}
+
+spec fn share_an_heir(a: Rule, b: Rule, heirs: [Member]) -> Bool {
+  any heir in heirs { a.is_about(heir.name) and b.is_about(heir.name) }
 }
 
 pub spec fn Referral.is_true(self, rules: [Rule], family: [Member], heirs: [Member]) -> Bool {
@@ -109,6 +166,8 @@ pub spec fn Referral.is_true(self, rules: [Rule], family: [Member], heirs: [Memb
     :no_heirs => heirs.is_empty()
     :by_rule(rule) => rules.has(rule) and rule.ruling is :refer and applies(rule, family, heirs)
     :disagreement(a, b) => rules.has(a) and rules.has(b) and disagree(a, b, family, heirs)
+    :two_choices(a, b) => rules.has(a) and rules.has(b) and are_two_choices(a, b, family, heirs)
+    :no_remainder(rule) => rules.has(rule) and lacks_remainder(rule, rules, family, heirs)
     :no_rule_for(names) => names.size > 0 and every name in names {
       heirs.any(heir => heir.name == name) and not provides_for(name, rules, family)
     }
@@ -125,9 +184,7 @@ spec fn disagree(a: Rule, b: Rule, family: [Member], heirs: [Member]) -> Bool {
 // Both give the remainder, or both give some heir a fraction.
 spec fn overlap(a: Rule, b: Rule, heirs: [Member]) -> Bool {
   if a.ruling is :remainder { return b.ruling is :remainder }
-  a.ruling.is_fraction()
-    and b.ruling.is_fraction()
-    and any heir in heirs { a.is_about(heir.name) and b.is_about(heir.name) }
+  a.ruling.is_fraction() and b.ruling.is_fraction() and share_an_heir(a, b, heirs)
 }
 
 spec fn provides_for(name: Str, rules: [Rule], family: [Member]) -> Bool {
@@ -223,7 +280,7 @@ pub fn distinct_awards(rules: [Rule], family: [Member], heirs: [Member]) -> List
     }
 
     if awards.any(award => award.rule.ruling == rule.ruling and award.takers == takers) { continue }
-    awards.push(Award { rule, takers })
+    awards.push(Award { rule, ruling: rule.ruling, takers })
   }
 
   awards

@@ -38,6 +38,8 @@ test "rules that disagree are referred" {
     ("a | 1/2", "a, b | 1/2"),
     ("a | 1/2", "a | 1/2 of the rest"),
     ("a | 1/2 of the rest", "a | 1/3 of the rest"),
+    ("a | 1/2", "a | best of 1/2, 1/3"),
+    ("a | best of 1/2, 1/3", "a | best of 1/3, 1/2"),
     ("a | remainder", "b | remainder"),
     ("a x2, b | remainder", "a, b | remainder"),
   )
@@ -49,4 +51,15 @@ test "rules that agree give their fraction once" {
   of = each("", " of the rest")
   rules = abc_rules(["X | a, b | 1/2{of} | always", "Y | c, b x3, a x3 | 2/4{of} | b"])
   expect cited(rules, "a, b") == ["X"]
+}
+
+test "the same choice twice counts once" {
+  rules = abc_rules(["X | a | best of 1/2, 1/3 | always", "Y | a | best of 2/4, 1/3 | a"])
+  expect cited(rules, "a") == ["X"]
+}
+
+test "a choice of the remainder is referred unless a remainder rule that fits names that heir" {
+  remainder = each("", "R | b | remainder | always", "R | a | remainder | c")
+  rules = abc_rules(["X | a | best of 1/2, remainder | always", "F | b | 1/4 | always", remainder])
+  expect assigned(rules, "a, b") fails :no_remainder(Rule { id: "X", .. })
 }

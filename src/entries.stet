@@ -44,6 +44,14 @@ pub fn refer_assignment(referral: awards.Referral, family: [Member]) -> Entry {
       "No rule that fits this family excludes them, or gives them a fraction or the remainder.",
     ])
     :disagreement(first, second) => refer_disagreement(first, second, family)
+    :two_choices(first, second) => refer(
+      "rules {first.id} and {second.id} each give a different heir a choice",
+      [cite(first, family), cite(second, family)],
+    )
+    :no_remainder(rule) => refer(
+      "rule {rule.id} lists the remainder, but no remainder rule that fits names {rule.wording.who}",
+      [cite(rule, family)],
+    )
   }
 }
 

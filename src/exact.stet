@@ -108,6 +108,10 @@ pub fn Fraction.mul(self, other: Fraction) -> Fraction {
   Fraction.new(@numerator.mul(other.numerator), @denominator.mul(other.denominator))
 }
 
+pub fn Fraction.is_above(self, other: Fraction) -> Bool {
+  @numerator.mul(other.denominator).compare(other.numerator.mul(@denominator)) > 0
+}
+
 // It equals `part` over `whole`.
 pub spec fn Fraction.is_ratio(self, part: Int, whole: Int) -> Bool {
   part * @denominator.value() == @numerator.value() * whole

@@ -8,12 +8,12 @@ import ./rules { Member, Ruling }
 
 pub fn explain_fractions(base: Split, family: [Member]) -> List<Entry> {
   awards = base.awards()
-  drawing = awards.filter(award => award.rule.ruling is :of_rest(_))
+  drawing = awards.filter(award => award.ruling is :of_rest(_))
   if drawing.is_empty() { return awards.map(award => explain_award(award, family)) }
 
   // Each amount comes after those that it depends on.
-  plain = awards.filter(award => award.rule.ruling is :fixed(_))
-  last = awards.filter(award => award.rule.ruling is :remainder)
+  plain = awards.filter(award => award.ruling is :fixed(_))
+  last = awards.filter(award => award.ruling is :remainder)
   rest = rest_after(awards)
   plain.map(award => explain_award(award, family))
     + [explain_rest(base)]
@@ -32,21 +32,21 @@ fn explain_award(award: Award, family: [Member], outcome: Str = "") -> Entry {
 
   Entry {
     subject: list_in_words(award.takers.map(taker => taker.name)),
-    finding: "{in_words(award.rule.ruling)}{outcome}{sharing}, by rule {award.rule.id}",
+    finding: "{in_words(award.ruling)}{outcome}{sharing}, by rule {award.rule.id}",
     reasons: [cite(award.rule, family)],
   }
 }
 
 fn explain_award_of_rest(award: Award, rest: Fraction, family: [Member]) -> Entry {
-  :of_rest(fraction) = award.rule.ruling else panic("the award draws on the rest")
+  :of_rest(fraction) = award.ruling else panic("the award draws on the rest")
   entry = explain_award(award, family, outcome: " is {amount(fraction.mul(rest))}")
   Entry { ..entry, reasons: ["{product(fraction, rest)}."] + entry.reasons }
 }
 
 fn explain_rest(base: Split) -> Entry {
   rest = rest_after(base.awards())
-  plain = base.portions.filter(portion => portion.award.rule.ruling is :fixed(_))
-  terms = plain.map(portion => in_words(portion.award.rule.ruling))
+  plain = base.portions.filter(portion => portion.award.ruling is :fixed(_))
+  terms = plain.map(portion => in_words(portion.award.ruling))
   cited = by_rules(plain.map(portion => portion.award))
   reason: Text = if plain.is_empty() {
     "No plain fraction comes before it, so it's the whole estate."

@@ -257,7 +257,7 @@ fn explain_share(share: Share, denominator: Nat, base: Split) -> Entry {
   fraction = Fraction.new(share.parts_each, denominator)
   finding: Text = if share.parts_each.is_zero() {
     draws_on_rest = base.portions.any(
-      portion => portion.award.rule.ruling is :of_rest(_) and portion.award.includes(share.name)
+      portion => portion.award.ruling is :of_rest(_) and portion.award.includes(share.name)
     )
     "nothing, as no {if draws_on_rest { "rest" } else { "remainder" }} is left"
   } else if share.count == 1 {
@@ -272,7 +272,7 @@ fn explain_share(share: Share, denominator: Nat, base: Split) -> Entry {
 // A relative may hold both a fixed fraction and the remainder, so the remainder is labeled.
 fn holders(portion: Portion) -> Text {
   names = list_in_words(portion.award.takers.map(taker => taker.name))
-  if portion.award.rule.ruling is :remainder { "{names} (remainder)" } else { names }
+  if portion.award.ruling is :remainder { "{names} (remainder)" } else { names }
 }
 
 fn in_parts(parts: Nat) -> Text {

@@ -238,3 +238,15 @@ test "a fraction of no rest is listed with nothing, and left out of an adjustmen
   expect entries_of("a, b, c", :adjustment, rules).all(entry => entry.subject != "c")
   expect headlines("a, b, c", :shares, rules).has("c: nothing, as no rest is left")
 }
+
+test "a choice that's referred says why, and quotes each rule at fault" {
+  rules =
+    abc_rules(["X | a | best of 1/2, remainder | always", "Y | b | best of 1/4, 1/2 | always"])
+  expect headlines("a", :fractions, rules)
+    == ["Ask the teacher: rule X lists the remainder, but no remainder rule that fits names a"]
+  expect entries_of("a", :fractions, rules)[0].reasons == ["Rule X: a — best of 1/2, remainder."]
+  expect headlines("a, b", :fractions, rules)
+    == ["Ask the teacher: rules X and Y each give a different heir a choice"]
+  expect entries_of("a, b", :fractions, rules)[0].reasons
+    == ["Rule X: a — best of 1/2, remainder.", "Rule Y: b — best of 1/4, 1/2."]
+}

@@ -203,6 +203,8 @@ type Ending =
   | rival_adjustments
   | sharers_divided
   | nothing_left
+  | two_choices
+  | no_remainder
 
 fn ending_of(outcome: Outcome) -> Ending {
   match outcome {
@@ -216,6 +218,8 @@ fn ending_of(outcome: Outcome) -> Ending {
     :unassigned(:by_rule(_)) => :reserved
     :unassigned(:no_rule_for(_)) => :heir_left_out
     :unassigned(:disagreement(_, _)) => :rival_awards
+    :unassigned(:two_choices(_, _)) => :two_choices
+    :unassigned(:no_remainder(_)) => :no_remainder
     :unadjusted(_, :no_rule) => :no_adjustment
     :unadjusted(_, :disagreement(Rule { ruling: :surplus, .. }, _)) => :rival_surpluses
     :unadjusted(_, :disagreement(_, _)) => :rival_adjustments
@@ -235,8 +239,8 @@ test "random tables give the model's shares, and its referrals" {
     expect (endings.get(ending) else 0) >= 20
   }
 
-  // Even the rarest kind of referral has come up.
-  expect Ending.all.filter(ending => not endings.has(ending)) == []
+  // Even the rarest kind of referral has come up, except those that need a choice.
+  expect Ending.all.filter(ending => not endings.has(ending)) == [:two_choices, :no_remainder]
 }
 
 // Most relatives get a share of their own, so that few of these tables are referred at once.

@@ -8,9 +8,7 @@ pub data Split { denominator: Nat, portions: List<Portion> } where not denominat
 pub data Portion { award: Award, parts: Nat }
 
 // This is false for the remainder, and for a fraction of the rest that came to nothing.
-pub fn Portion.holds_fraction(self) -> Bool {
-  @award.rule.ruling.is_fraction() and not @parts.is_zero()
-}
+pub fn Portion.holds_fraction(self) -> Bool { @award.ruling.is_fraction() and not @parts.is_zero() }
 
 pub spec fn sum_of(portions: [Portion]) -> Int { portions.sum(portion => portion.parts.value()) }
 
@@ -19,7 +17,7 @@ pub spec fn Split.is_whole(self) -> Bool { sum_of(@portions) == @denominator.val
 // Each fraction is exactly what its ruling says, of the estate or of the rest.
 pub spec fn Split.has_exact_fractions(self) -> Bool {
   every portion in @portions {
-    match portion.award.rule.ruling {
+    match portion.award.ruling {
       :fixed(fraction) => fraction.is_ratio(portion.parts.value(), @denominator.value())
       :of_rest(fraction) => fraction.is_ratio(portion.parts.value(), @rest_parts())
       else => true
@@ -29,7 +27,7 @@ pub spec fn Split.has_exact_fractions(self) -> Bool {
 
 pub spec fn Split.has_exact_remainder(self) -> Bool {
   every portion in @portions {
-    if portion.award.rule.ruling is :remainder { portion.parts.value() == @remainder_parts() }
+    if portion.award.ruling is :remainder { portion.parts.value() == @remainder_parts() }
   }
 }
 
@@ -44,11 +42,11 @@ pub spec fn Split.remainder_parts(self) -> Int {
 }
 
 spec fn plain_parts(portion: Portion) -> Int {
-  if portion.award.rule.ruling is :fixed(_) { portion.parts.value() } else { 0 }
+  if portion.award.ruling is :fixed(_) { portion.parts.value() } else { 0 }
 }
 
 spec fn fraction_parts(portion: Portion) -> Int {
-  if portion.award.rule.ruling is :fixed(_) | :of_rest(_) { portion.parts.value() } else { 0 }
+  if portion.award.ruling is :fixed(_) | :of_rest(_) { portion.parts.value() } else { 0 }
 }
 
 pub spec fn Split.has_awards_of(self, other: Split) -> Bool {

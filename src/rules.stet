@@ -35,15 +35,32 @@ pub type Ruling =
   | fixed(Fraction)  // Those named share this fraction of the estate.
   | of_rest(Fraction)  // They share this fraction of what the plain, `fixed` fractions leave.
   | remainder  // They share what all of the fractions leave.
+  | best_of(Options)  // The one named takes whichever is worth most.
   | reduced  // If the total is above one, their fractions shrink in proportion.
   | increased  // If it's below one, their fractions grow in proportion.
   | surplus  // If it's below one, the rest goes to the one named, who is outside the family.
   | refer  // The teacher decides the case.
 
+// One of the shares that a choice lists. Each means what the ruling of that name does.
+pub type Option = fixed(Fraction) | of_rest(Fraction) | remainder
+pub type Options = List<Option> where it.size >= 2
+
+pub fn Option.ruling(self) -> Ruling {
+  match self {
+    :fixed(fraction) => :fixed(fraction)
+    :of_rest(fraction) => :of_rest(fraction)
+    :remainder => :remainder
+  }
+}
+
 // A relative may have just one ruling of these kinds.
-pub fn Ruling.is_fraction(self) -> Bool { self is :fixed(_) | :of_rest(_) }
+pub fn Ruling.is_fraction(self) -> Bool { self is :fixed(_) | :of_rest(_) | :best_of(_) }
 
 pub fn Ruling.is_share(self) -> Bool { @is_fraction() or self is :remainder }
+
+pub fn Ruling.lists_remainder(self) -> Bool {
+  self is :best_of(options) and options.has(:remainder)
+}
 
 // The teacher's own words, for citing the rule.
 pub data Wording { who: Text = "", ruling: Text = "", condition: Text = "", source: Text = "" }

@@ -2,12 +2,17 @@
 import big { Nat }
 import unicode
 import ./exact { Fraction }
-import ./rules { Bound, Condition, Count, Group, Named, Relative, Rule, RuleTable, Ruling, Wording }
+import ./rules {
+  Bound, Condition, Count, Group, Named, Option, Options, Relative, Rule, RuleTable, Ruling,
+  Wording,
+}
 import ./vocabulary { Mistake, Vocabulary, weight_digits }
 
 // Has a line for each mistake. A table with any mistake isn't used at all, since leaving out one
 // rule could change a ruling.
 pub data InvalidTable { mistakes: List<Text> }
+
+const rulings = "a fraction, a fraction of the rest, remainder, best of, excluded, reduced, increased, surplus or refer"
 
 const misplaced_weight = Mistake {
   message: "only a fraction or the remainder can be shared by weight",
@@ -137,39 +142,65 @@ fn Reader.add_rule(edit self, id: Str, take wording: Wording) {
   if @rules.has(key) { fail Mistake { message: "there's already a rule {id}" } }
 
   ruling = parse_ruling(wording.ruling)
-  named = if ruling is :surplus { @parse_outsider(wording.who) } else { @parse_who(wording.who) }
+  named = match ruling {
+    :surplus => @parse_outsider(wording.who)
+    :best_of(_) => @parse_chooser(wording.who)
+    else => @parse_who(wording.who)
+  }
+
   if named.any(one => one.weight != 1) and not ruling.is_share() { fail misplaced_weight }
 
   @rules[key] = Rule { id, named, ruling, conditions: @parse_when(wording.condition), wording }
 }
 
 fn parse_ruling(text: Str) -> Ruling {
-  if text.strip_suffix(" of the rest") is some(fraction) {
-    return :of_rest(parse_fraction(fraction))
-  }
-
+  if text.strip_prefix("best of ") is some(options) { return :best_of(parse_options(options)) }
   match text {
     "excluded" => :excluded
-    "remainder" => :remainder
     "reduced" => :reduced
     "increased" => :increased
     "surplus" => :surplus
     "refer" => :refer
-    else => :fixed(parse_fraction(text))
+    else => parse_share(text)?.ruling()
+      else fail Mistake { message: "the ruling \"{text}\" should be {rulings}" }
   }
 }
 
-fn parse_fraction(text: Str) -> Fraction {
-  (above, below) = text.cut('/')
-  (some(numerator), some(denominator)) = (
-    Nat.parse_decimal(above.trim()),
-    Nat.parse_decimal((below else "1").trim()),
-  ) else {
-    rulings =
-      "a fraction, FRACTION of the rest, excluded, remainder, reduced, increased, surplus or refer"
-    fail Mistake { message: "the ruling \"{text}\" should be {rulings}" }
+fn parse_options(text: Str) -> Options {
+  var options = List<Option>()
+  for item in text.split(',').map(item => item.trim()) {
+    option = parse_share(item) else fail Mistake {
+      message: "the option \"{item}\" should be a fraction, a fraction of the rest or remainder",
+    }
+
+    if options.has(option) {
+      fail Mistake { message: "the option \"{item}\" is the same as an earlier one" }
+    }
+
+    options.push(option)
   }
 
+  if options.size < 2 {
+    fail Mistake { message: "best of needs at least two options, with commas between them" }
+  }
+
+  options
+}
+
+// Returns none if the text isn't written as a fraction, a fraction of the rest or the remainder.
+fn parse_share(text: Str) -> Option? {
+  if text == "remainder" { return :remainder }
+  if text.strip_suffix(" of the rest") is some(fraction) {
+    return :of_rest(try parse_fraction(fraction))
+  }
+
+  :fixed(try parse_fraction(text))
+}
+
+fn parse_fraction(text: Str) -> Fraction? {
+  (above, below) = text.cut('/')
+  numerator = try Nat.parse_decimal(above.trim())
+  denominator = try Nat.parse_decimal((below else "1").trim())
   if numerator.is_zero() or numerator.compare(denominator) > 0 {
     fail Mistake { message: "a fraction has to be above 0, and no more than 1" }
   }
@@ -198,6 +229,15 @@ fn parse_weighted(item: Str) -> (Str, Count) {
   }
 
   (item, 1)
+}
+
+fn Reader.parse_chooser(self, name: Str) -> List<Named> {
+  key = unicode.name_key(name)
+  relative = @relatives.first_where(one => unicode.name_key(one.name) == key) else fail Mistake {
+    message: "best of needs one relative's name, without a weight, and \"{name}\" isn't one",
+  }
+
+  [Named { name: relative.name }]
 }
 
 // A surplus has one taker, whose name is free text. So it mustn't read as a list that has a

@@ -84,7 +84,7 @@ test "a mistake is explained, with its line" {
     ("F1 | wife | 1/0 | son", "a fraction has to be"),
     ("F1 | wife | 1/0 of the rest | son", "a fraction has to be"),
     ("F1 | wife | 4/3 of the rest | son", "a fraction has to be"),
-    ("F1 | wife | half of the rest | son", "the ruling \"half\" should be"),
+    ("F1 | wife | half of the rest | son", "the ruling \"half of the rest\" should be"),
     ("F1 | wife | 0/8 | son", "a fraction has to be"),
     ("F1 | wife | 9/8 | son", "a fraction has to be"),
     ("R1 | son x0 | remainder | son", "a limit or a weight can't be 0"),
@@ -107,6 +107,35 @@ test "a mistake is explained, with its line" {
   expect mistakes_in("{declarations}\n{row}") is [only] and only.starts_with("line 5: {message}")
 }
 
+test "a choice lists its options in order" {
+  third = Fraction.new(nat(1), nat(3))
+  rule = read_rule("G | Son | best of remainder,2/6 of the rest , 1/3 | always")
+  expect rule.named == [Named { name: "son" }]
+  expect rule.ruling == :best_of([:remainder, :of_rest(third), :fixed(third)])
+}
+
+test "a choice needs two or more different shares" {
+  (ruling, message) = each(
+    ("best of", "the ruling \"best of\" should be"),
+    ("best of 1/6", "best of needs at least two options"),
+    ("best of 1/2, 2/4", "the option \"2/4\" is the same"),
+    ("best of remainder, 1/6, remainder", "the option \"remainder\" is the same"),
+    ("best of 1/6, excluded", "the option \"excluded\" should be"),
+    ("best of 1/6, 1/3,", "the option \"\" should be"),
+    ("best of 1/6, best of 1/3, 1/2", "the option \"best of 1/3\" should be"),
+    ("best of 1/6, 0/3 of the rest", "a fraction has to be"),
+  )
+  expect mistakes_in("{declarations}\nG | son | {ruling} | always") is [only]
+    and only.starts_with("line 5: {message}")
+}
+
+test "a choice is for one relative, named plainly" {
+  who = each("child", "spouse", "everyone", "wife, son", "wife, wife", "wife x2", "wife x1", "")
+  rows = "G | {who} | best of 1/6, remainder | always\ngroup | spouse | wife"
+  expect mistakes_in("{declarations}\n{rows}") is [only]
+    and only.starts_with("line 5: best of needs one relative's name")
+}
+
 test "all of the mistakes are listed, in order" {
   rows = "E1 | son | excluded | wife\ne1 | wife | excluded | son\ntitle | A\ntitle | B"
   expect mistakes_in("{declarations}\n{rows}")
@@ -116,6 +145,7 @@ test "all of the mistakes are listed, in order" {
 
 test "no row makes the reader panic" (who: Text, ruling: Text, when: Text) {
   _ = mistakes_in("{declarations}\nA | {who} | 1/2 | son\nB | son | {ruling} | son")
+  _ = mistakes_in("{declarations}\nD | {who} | best of 1/2, {ruling} | son")
   _ = mistakes_in("{declarations}\nC | son | 1/2 | {when}\nrelative | {who} | {when}")
 }
 

@@ -1,12 +1,13 @@
 // Works one family's problem through, and keeps what each step found.
 import ./adjustments { Adjustment }
 import ./awards { Award }
+import ./choices { Choice }
 import ./division { Division, Enlargement, divides_among_heads, has_share }
 import ./exclusions { Exclusion, excludes, heirs_of, is_excluded }
 import ./parts { Split }
 import ./rules { Member, Rule }
 
-pub data Working { exclusions: List<Exclusion>, outcome: Outcome }
+pub data Working { exclusions: List<Exclusion>, choice: Choice? = none, outcome: Outcome }
 
 // A case that's referred has the steps before the referral, and no shares.
 pub type Outcome =
@@ -82,7 +83,9 @@ pub fn work_out(rules: [Rule], family: [Member]) -> Working {
     every taker in award.takers { not is_excluded(excluded, taker.name) }
   }
 
-  Working { exclusions: excluded, outcome: divide_estate(rules, family, assigned) }
+  choice = choices.choose(assigned)
+  given = choice?.awards(heirs) else assigned
+  Working { exclusions: excluded, choice, outcome: divide_estate(rules, family, given) }
 }
 
 spec fn Outcome.is_warranted(self, rules: [Rule], family: [Member]) -> Bool {

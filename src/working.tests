@@ -110,3 +110,20 @@ test "a fraction of the rest is shared by weight, and the remainder comes after 
     abc_rules(["F | a | 1/4 | a", "G | b x2, c | 1/2 of the rest | a", "R | a | remainder | a"])
   expect answer("a, b, c", rules) == "8: 5 2 1"
 }
+
+test "a fraction that wins a choice is adjusted like any other" {
+  expect answer("a, b, c", cousins_table(aunt: "best of 1/4, 1/2")) == "7: 3 2 2"
+}
+
+test "a choice of a remainder that no rule gives is referred, and so are two choices" {
+  family = family_of("a, b")
+  expect work_out(cousins_table(aunt: "best of 1/2, remainder"), family).outcome
+    is :unassigned(:no_remainder(_))
+  rules = cousins_table(aunt: "best of 1/4, 1/2", uncle: "best of 1/4, 1/2")
+  expect work_out(rules, family).outcome is :unassigned(:two_choices(_, _))
+}
+
+test "an excluded relative's choice doesn't count" {
+  rules = cousins_table("best of 1/4, 1/2", "best of 1/4, remainder", "E | b | excluded | a")
+  expect answer("a, b, c", rules) == "5: 3 - 2"
+}
