@@ -13,6 +13,7 @@ type Kind =
   | twelfths(Int)
   | twelfths_of_rest(Int)
   | remainder
+  | best_of(List<Kind>)
   | reduced
   | increased
   | surplus(Size)
@@ -74,6 +75,22 @@ fn amounts_of(fixed: [Grant]) -> List<Ratio> {
   })
 }
 
+// Tries each option in turn, and sees what one person would get by it.
+fn best_option(options: [Kind], choice: Grant, who: Size, fixed: [Grant], rest: [Grant]) -> Kind {
+  gains = options.map(kind => {
+    if kind is :remainder {
+      return left_after(amounts_of(fixed)).times(rest[0].cuts[who])
+    }
+
+    amounts_of([Grant { ..choice, kind }] + fixed)[0].times(choice.cuts[who])
+  })
+
+  at = gains.find_where(
+    gain => gains.all(other => gain.over * other.under >= other.over * gain.under)
+  )
+  options[at else panic("one is greatest")]
+}
+
 // Returns what one a, one b, one c and each outsider get, or none if the case is for the teacher.
 fn model(all_rows: [Row], counts: [Int]) -> List<Ratio>? {
   rows = all_rows.filter(row => row.low <= counts[row.counted] <= row.high)
@@ -82,12 +99,27 @@ fn model(all_rows: [Row], counts: [Int]) -> List<Ratio>? {
   })
 
   given = grants(rows, heirs)
-  fixed = given.filter(grant => grant.kind is :twelfths(_) | :twelfths_of_rest(_))
-  rest = given.filter(grant => grant.kind is :remainder)
+  var fixed = given.filter(grant => grant.kind is :twelfths(_) | :twelfths_of_rest(_) | :best_of(_))
+  var rest = given.filter(grant => grant.kind is :remainder)
   if heirs.sum() == 0 or rest.size > 1 or given.any(grant => grant.kind is :refer) { return none }
   for who in 0..3 {
     if fixed.count(grant => grant.reaches(who)) > 1 { return none }
     if heirs[who] > 0 and not (fixed + rest).any(grant => grant.reaches(who)) { return none }
+  }
+
+  if fixed.find_where(grant => grant.kind is :best_of(_)) is some(at) {
+    choice = fixed.remove(at)
+    if fixed.any(grant => grant.kind is :best_of(_)) { return none }
+    :best_of(options) = choice.kind else panic("it's a choice")
+    who = [0, 1, 2].find_where(one => choice.reaches(one)) else panic("a grant has a taker")
+    if options.has(:remainder) and not rest.any(grant => grant.reaches(who)) { return none }
+
+    best = best_option(options, choice, who, fixed, rest)
+    if best is not :remainder { fixed.push(Grant { ..choice, kind: best }) }
+    if best is not :remainder and options.has(:remainder) {
+      others = List.filled_by(3, one => if one == who { 0 } else { heirs[one] })
+      rest = grants(rows, others).filter(grant => grant.kind is :remainder)
+    }
   }
 
   var amounts = amounts_of(fixed), shares = List.filled(5, nothing)
@@ -147,6 +179,13 @@ fn random_share(edit rng: random.Rng) -> Kind {
   [Kind.twelfths(n), :twelfths_of_rest(n), :remainder][rng.below(3)]
 }
 
+fn random_choice(edit rng: random.Rng) -> Kind {
+  count = 2 + rng.below(3)
+  var options = List<Kind>()
+  while options.size < count { options.push_unique(random_share(edit rng)) }
+  :best_of(options)
+}
+
 fn random_row(kind: Kind, edit rng: random.Rng) -> Row {
   top_weight = if kind is :twelfths(_) | :twelfths_of_rest(_) | :remainder { 3 } else { 1 }
   var weights = List.filled(3, 0)
@@ -154,17 +193,24 @@ fn random_row(kind: Kind, edit rng: random.Rng) -> Row {
   Row { kind, weights, counted: rng.below(3), low: rng.below(2), high: 1 + rng.below(8) }
 }
 
-fn Row.written(self, label: Int) -> Text {
-  named = [0, 1, 2].filter(who => @weights[who] > 0).map(who => "{names[who]} x{@weights[who]}")
-  who: Text = if @kind is :surplus(outsider) { outsiders[outsider] } else { named.join(", ") }
-  ruling: Text = match @kind {
+fn Kind.written(self) -> Text {
+  match self {
     :twelfths(n) => "{n}/12"
     :twelfths_of_rest(n) => "{n}/12 of the rest"
+    :best_of(options) => "best of {options.map(option => option.written()).join(", ")}"
     :surplus(_) => "surplus"
-    else => "{@kind}"
+    else => "{self}"
   }
+}
 
-  "{label} | {who} | {ruling} | at least {@low} {names[@counted]} and at most {@high} {names[@counted]}"
+fn Row.written(self, label: Int) -> Text {
+  named = [0, 1, 2].filter(who => @weights[who] > 0).map(who => {
+    weight: Text = if @kind is :best_of(_) { "" } else { " x{@weights[who]}" }
+    "{names[who]}{weight}"
+  })
+
+  who: Text = if @kind is :surplus(outsider) { outsiders[outsider] } else { named.join(", ") }
+  "{label} | {who} | {@kind.written()} | at least {@low} {names[@counted]} and at most {@high} {names[@counted]}"
 }
 
 fn compare_with_model(rows: [Row], counts: [Int]) -> Ending {
@@ -253,7 +299,7 @@ fn random_rich_table(edit rng: random.Rng) -> List<Row> {
 
   for who in 0..3 {
     if rng.below(4) == 0 { continue }
-    kind = random_share(edit rng)
+    kind = if rng.below(3) == 0 { random_choice(edit rng) } else { random_share(edit rng) }
     weights = List.filled_by(3, other => if other == who { 1 } else { 0 })
     rows.push(Row { kind, weights, counted: who, low: 0, high: 3 })
   }
@@ -261,9 +307,9 @@ fn random_rich_table(edit rng: random.Rng) -> List<Row> {
   rows
 }
 
-test "tables that draw on the rest give the model's shares, with their rules in any order" {
+test "tables with the rest and choices give the model's shares, with their rules in any order" {
   var rng = random.new(10), endings = Map<Ending, Int>()
-  for _ in 0..5000 {
+  for _ in 0..10_000 {
     var rows = random_rich_table(edit rng)
     counts = List.filled_by(3, _ => rng.below(4))
     endings.increment(compare_with_model(rows, counts))
@@ -273,7 +319,7 @@ test "tables that draw on the rest give the model's shares, with their rules in 
     expect model(rows, counts) == expected
   }
 
-  for ending in [Ending.whole, :reduced, :increased, :surplus] {
+  for ending in [Ending.whole, :reduced, :increased, :surplus, :two_choices, :no_remainder] {
     expect (endings.get(ending) else 0) >= 20
   }
 }
