@@ -1,5 +1,5 @@
 // The end of step 2: finding the best option for an heir who has a choice.
-import ./awards { Award }
+import ./awards { Award, Taker }
 import ./division { heads }
 import ./exact { Fraction }
 import ./parts { Portion, Split, find_base, rest_after }
@@ -43,8 +43,11 @@ pub fn remainder_in(split: Split) -> read Portion {
 
 // Returns the fraction of the remainder that goes to those who have the choice.
 pub fn own_part(choice: Award, remainder: Award) -> Fraction {
-  own = remainder.takers.filter(taker => choice.rule.is_about(taker.name))
-  Fraction.new(heads(own), heads(remainder.takers))
+  Fraction.new(heads(own_takers(choice, remainder)), heads(remainder.takers))
+}
+
+pub fn own_takers(choice: Award, remainder: Award) -> List<Taker> {
+  remainder.takers.filter(taker => choice.rule.is_about(taker.name))
 }
 
 fn first_greatest(options: [Valued]) -> Size {

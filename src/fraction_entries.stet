@@ -1,49 +1,69 @@
-// Writes out step 2: each award, and how the amounts that depend on the rest are found.
+// Writes out step 2: each award, how the rest is found, and how a choice is made.
 import ./awards { Award }
+import ./choices { Choice, Valued, own_part, own_takers, remainder_in }
 import ./division { heads }
 import ./entries { Entry, cite, list_in_words }
 import ./exact { Fraction, nat }
-import ./parts { Split, rest_after, total }
+import ./parts { Portion, Split, rest_after, total }
 import ./rules { Member, Ruling }
 
-pub fn explain_fractions(base: Split, family: [Member]) -> List<Entry> {
+pub fn explain_fractions(base: Split, choice: Choice?, family: [Member]) -> List<Entry> {
   awards = base.awards()
-  drawing = awards.filter(award => award.ruling is :of_rest(_))
-  if drawing.is_empty() { return awards.map(award => explain_award(award, family)) }
+  drawing = awards.filter(award => award.rule.ruling is :of_rest(_))
+  if drawing.is_empty() and choice is none {
+    return awards.map(award => explain_award(award, family))
+  }
 
   // Each amount comes after those that it depends on.
-  plain = awards.filter(award => award.ruling is :fixed(_))
-  last = awards.filter(award => award.ruling is :remainder)
+  plain = awards.filter(award => award.rule.ruling is :fixed(_))
+  var written = plain.map(award => explain_award(award, family))
+  if choice is some(made) and made.options.any(valued => valued.option is not :fixed(_)) {
+    written += [explain_rest("The rest", made.others)] + explain_choice(made, family)
+    if made.best().option is :fixed(_) and not drawing.is_empty() {
+      written.push(explain_rest("The rest after the choice", base))
+    }
+  } else {
+    if choice is some(made) { written += explain_choice(made, family) }
+    if not drawing.is_empty() { written.push(explain_rest("The rest", base)) }
+  }
+
   rest = rest_after(awards)
-  plain.map(award => explain_award(award, family))
-    + [explain_rest(base)]
-    + drawing.map(award => explain_award_of_rest(award, rest, family))
-    + last.map(award => explain_award(award, family))
+  written += drawing.map(award => explain_award_of_rest(award, rest, family))
+  written
+    + awards.filter(award => award.ruling is :remainder).map(award => explain_award(award, family))
 }
 
-fn explain_award(award: Award, family: [Member], outcome: Str = "") -> Entry {
-  sharing: Text = if award.takers.any(taker => taker.weight > 1) {
+fn explain_award(award: Award, family: [Member]) -> Entry {
+  Entry {
+    subject: holders(award),
+    finding: "{in_words(award.ruling)}{sharing(award)}, by rule {award.rule.id}",
+    reasons: [cite(award.rule, family)],
+  }
+}
+
+fn explain_award_of_rest(award: Award, rest: Fraction, family: [Member]) -> Entry {
+  fraction = fraction_of_rest(award)
+  worth = amount(fraction.mul(rest))
+  Entry {
+    subject: holders(award),
+    finding: "{in_words(award.ruling)} is {worth}{sharing(award)}, by rule {award.rule.id}",
+    reasons: ["{product(fraction, rest)}.", cite(award.rule, family)],
+  }
+}
+
+fn holders(award: Award) -> Text { list_in_words(award.takers.map(taker => taker.name)) }
+
+fn sharing(award: Award) -> Text {
+  if award.takers.any(taker => taker.weight > 1) {
     ", shared {award.takers.map(taker => "{taker.weight}").join(" : ")} a person"
   } else if heads(award.takers) != nat(1) {
     ", shared equally"
   } else {
     ""
   }
-
-  Entry {
-    subject: list_in_words(award.takers.map(taker => taker.name)),
-    finding: "{in_words(award.ruling)}{outcome}{sharing}, by rule {award.rule.id}",
-    reasons: [cite(award.rule, family)],
-  }
 }
 
-fn explain_award_of_rest(award: Award, rest: Fraction, family: [Member]) -> Entry {
-  :of_rest(fraction) = award.ruling else panic("the award draws on the rest")
-  entry = explain_award(award, family, outcome: " is {amount(fraction.mul(rest))}")
-  Entry { ..entry, reasons: ["{product(fraction, rest)}."] + entry.reasons }
-}
-
-fn explain_rest(base: Split) -> Entry {
+fn explain_rest(subject: Str, base: Split) -> Entry {
   rest = rest_after(base.awards())
   plain = base.portions.filter(portion => portion.award.ruling is :fixed(_))
   terms = plain.map(portion => in_words(portion.award.ruling))
@@ -56,7 +76,65 @@ fn explain_rest(base: Split) -> Entry {
     "1 − {terms.join(" − ")} = {rest}, {cited}."
   }
 
-  Entry { subject: "The rest", finding: amount(rest), reasons: [reason] }
+  Entry { subject, finding: amount(rest), reasons: [reason] }
+}
+
+fn explain_choice(choice: Choice, family: [Member]) -> List<Entry> {
+  best = choice.best()
+  rest = rest_after(choice.others.awards())
+  var written = choice.options.map(valued => Entry {
+    subject: "Option of {in_words(valued.option.ruling())}",
+    finding: "worth {amount(valued.worth)} to {holders(choice.award)}",
+    reasons: match valued.option {
+      :fixed(_) => []
+      :of_rest(fraction) => ["{product(fraction, rest)}."]
+      :remainder => explain_own_part(choice, rest, family)
+    },
+  })
+
+  tied = choice.options.filter(valued => valued.worth == best.worth)
+  if tied.size > 1 {
+    listed = list_in_words(tied.map(valued => in_words(valued.option.ruling())))
+    written.push(Entry { subject: "Tie", finding: "{listed}, so the first listed wins" })
+  }
+
+  // The remainder's own entry says how that is shared.
+  shared: Text = if best.option is :remainder { "" } else { sharing(choice.award) }
+  written + [
+    Entry {
+      subject: holders(choice.award),
+      finding: "{in_words(best.option.ruling())} wins{shared}, by rule {choice.award.rule.id}",
+      reasons: [cite(choice.award.rule, family)],
+    },
+  ]
+}
+
+fn explain_own_part(choice: Choice, rest: Fraction, family: [Member]) -> List<Text> {
+  Portion { award: sharers, parts } = remainder_in(choice.others)
+  remainder = choice.others.fraction(parts)
+  var reasons = List<Text>()
+  drawing = choice.others.awards().filter(award => award.ruling is :of_rest(_))
+  if not drawing.is_empty() {
+    taken = list_in_words(drawing.map(award => product(fraction_of_rest(award), rest)))
+    reasons.push("Others would take {taken}, {by_rules(drawing)}, and leave {amount(remainder)}.")
+  }
+
+  counted = "{heads(own_takers(choice.award, sharers))} of {heads(sharers.takers)}"
+  reasons.push(
+    "{product(remainder, own_part(choice.award, sharers))}, as the heads are {counted} {by_rules([sharers])}."
+  )
+
+  // With nobody left to take the remainder, no other entry quotes its rule.
+  if sharers.takers.size == 1 and choice.best().option is not :remainder {
+    reasons.push(cite(sharers.rule, family))
+  }
+
+  reasons
+}
+
+fn fraction_of_rest(award: Award) -> Fraction {
+  :of_rest(fraction) = award.ruling else panic("the award draws on the rest")
+  fraction
 }
 
 fn in_words(ruling: Ruling) -> Text {

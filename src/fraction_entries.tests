@@ -37,3 +37,43 @@ test "the rest may be everything or nothing" {
     "  Rule H",
   ]
 }
+
+test "the rest is found again after a plain fraction wins" {
+  rules = abc_rules([
+    "R | a | remainder | always",
+    "H | b | 1/2 of the rest | always",
+    "G | a | best of remainder, 1/3 of the rest, 1/2 | always",
+    "F | c | 1/4 | always",
+  ])
+  expect written("2 a, b, c", rules) == [
+    "c: 1/4, by rule F",
+    "  Rule F",
+    "The rest: 3/4",
+    "  1 − 1/4 = 3/4, by rule F.",
+    "Option of the remainder: worth 3/8 to a",
+    "  Others would take 1/2 × 3/4 = 3/8, by rule H, and leave 3/8.",
+    "  3/8 × 1 = 3/8, as the heads are 2 of 2 by rule R.",
+    "  Rule R",
+    "Option of 1/3 of the rest: worth 1/4 to a",
+    "  1/3 × 3/4 = 1/4.",
+    "Option of 1/2: worth 1/2 to a",
+    "a: 1/2 wins, shared equally, by rule G",
+    "  Rule G",
+    "The rest after the choice: 1/4",
+    "  1 − 1/4 − 1/2 = 1/4, by rules F and G.",
+    "b: 1/2 of the rest is 1/8, by rule H",
+    "  1/2 × 1/4 = 1/8.",
+    "  Rule H",
+  ]
+}
+
+test "the rest is shown only as often as it's needed" {
+  (family, options, rests) = each(
+    ("a", "1/4, 1/2", ""),
+    ("a, b", "1/4, 1/2", "The rest: 1/2"),
+    ("a, b", "1/4, 1/2 of the rest", "The rest: 1"),
+    ("a", "1/2, 1/4 of the rest", "The rest: 1"),
+  )
+  rules = abc_rules(["G | a | best of {options} | always", "H | b | 1/2 of the rest | always"])
+  expect written(family, rules).filter(line => line.starts_with("The rest")).join(", ") == rests
+}

@@ -73,7 +73,7 @@ pub fn Lesson.entries(self, step: Step) -> List<Entry> {
     (:fractions, :unassigned(referral)) => [entries.refer_assignment(referral, @family)]
     (_, :unassigned(_)) => [not_reached(:fractions)]
     (:fractions, :unadjusted(base, _) | :solved(Solution { base, .. })) =>
-      explain_fractions(base, @family)
+      explain_fractions(base, @working.choice, @family)
     (:base, :unadjusted(base, _) | :solved(Solution { base, .. })) => explain_base(base)
     (:adjustment, :unadjusted(base, referral)) => [
       explain_total(base),
