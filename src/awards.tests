@@ -26,10 +26,9 @@ test "an heir whom no rule covers is referred" {
 test "an estate with no heirs is referred" { expect assign(sample.rules, [], []) fails :no_heirs }
 
 test "a rule may refer a case" {
-  expect assigned(sample.rules, "father's father, full sister") fails :by_rule(Rule {
-    id: "T2",
-    ..,
-  })
+  expect assigned(sample.rules, "father's father, full sister, paternal sister") fails :by_rule(
+    Rule { id: "T2", .. }
+  )
 }
 
 test "rules that disagree are referred" {

@@ -82,16 +82,7 @@ fn explain_rest(subject: Str, base: Split) -> Entry {
 fn explain_choice(choice: Choice, family: [Member]) -> List<Entry> {
   best = choice.best()
   rest = rest_after(choice.others.awards())
-  var written = choice.options.map(valued => Entry {
-    subject: "Option of {in_words(valued.option.ruling())}",
-    finding: "worth {amount(valued.worth)} to {holders(choice.award)}",
-    reasons: match valued.option {
-      :fixed(_) => []
-      :of_rest(fraction) => ["{product(fraction, rest)}."]
-      :remainder => explain_own_part(choice, rest, family)
-    },
-  })
-
+  var written = List.filled_by(choice.options.size, at => explain_option(choice, at, rest, family))
   tied = choice.options.filter(valued => valued.worth == best.worth)
   if tied.size > 1 {
     listed = list_in_words(tied.map(valued => in_words(valued.option.ruling())))
@@ -107,6 +98,18 @@ fn explain_choice(choice: Choice, family: [Member]) -> List<Entry> {
       reasons: [cite(choice.award.rule, family)],
     },
   ]
+}
+
+fn explain_option(choice: Choice, at: Size, rest: Fraction, family: [Member]) -> Entry {
+  Valued { option, worth } = choice.options[at]
+  subject = "{holders(choice.award)}, option {at + 1}"
+  reasons: List<Text> = match option {
+    :fixed(_) => return Entry { subject, finding: "{worth}" }
+    :of_rest(fraction) => ["{product(fraction, rest)}."]
+    :remainder => explain_own_part(choice, rest, family)
+  }
+
+  Entry { subject, finding: "{in_words(option.ruling())} is {amount(worth)}", reasons }
 }
 
 fn explain_own_part(choice: Choice, rest: Fraction, family: [Member]) -> List<Text> {

@@ -50,13 +50,13 @@ test "the rest is found again after a plain fraction wins" {
     "  Rule F",
     "The rest: 3/4",
     "  1 − 1/4 = 3/4, by rule F.",
-    "Option of the remainder: worth 3/8 to a",
+    "a, option 1: the remainder is 3/8",
     "  Others would take 1/2 × 3/4 = 3/8, by rule H, and leave 3/8.",
     "  3/8 × 1 = 3/8, as the heads are 2 of 2 by rule R.",
     "  Rule R",
-    "Option of 1/3 of the rest: worth 1/4 to a",
+    "a, option 2: 1/3 of the rest is 1/4",
     "  1/3 × 3/4 = 1/4.",
-    "Option of 1/2: worth 1/2 to a",
+    "a, option 3: 1/2",
     "a: 1/2 wins, shared equally, by rule G",
     "  Rule G",
     "The rest after the choice: 1/4",
@@ -76,4 +76,39 @@ test "the rest is shown only as often as it's needed" {
   )
   rules = abc_rules(["G | a | best of {options} | always", "H | b | 1/2 of the rest | always"])
   expect written(family, rules).filter(line => line.starts_with("The rest")).join(", ") == rests
+}
+
+test "the grandfather's choice shows every option" {
+  expect written("mother, father's father, 5 full brother") == [
+    "mother: 1/6, by rule F12",
+    "  Rule F12",
+    "The rest: 5/6",
+    "  1 − 1/6 = 5/6, by rule F12.",
+    "father's father, option 1: the remainder is 5/36",
+    "  5/6 × 1/6 = 5/36, as the heads are 1 of 6 by rule G5.",
+    "father's father, option 2: 1/3 of the rest is 5/18",
+    "  1/3 × 5/6 = 5/18.",
+    "father's father, option 3: 1/6",
+    "father's father: 1/3 of the rest wins, by rule G4",
+    "  Rule G4",
+    "full brother: the remainder, shared equally, by rule G5",
+    "  Rule G5",
+  ]
+}
+
+test "the grandfather's options are valued, and the best one wins" {
+  (others, worths, winner, tied) = each(
+    ("full brother", "1/2 1/3 1/6", "the remainder", ""),
+    ("2 full brother", "1/3 1/3 1/6", "the remainder", "the remainder and 1/3 of the rest"),
+    ("3 full brother", "1/4 1/3 1/6", "1/3 of the rest", ""),
+    ("4 full brother", "1/5 1/3 1/6", "1/3 of the rest", ""),
+    ("husband, 2 daughter, mother, full brother", "nothing nothing 1/6", "1/6", ""),
+    ("wife, paternal sister", "1/2 1/4 1/6", "the remainder", ""),
+    ("husband, mother, 2 full sister", "1/6 1/9 1/6", "the remainder", "the remainder and 1/6"),
+  )
+  lines = written("father's father, {others}")
+  options = lines.filter(line => line.starts_with("father's father, option"))
+  expect options.filter_map(line => line.cut_last(' ').1).join(" ") == worths
+  expect lines.has("father's father: {winner} wins, by rule G4")
+  expect lines.filter_map(line => line.strip_prefix("Tie: ")?.cut(',').0).join("") == tied
 }

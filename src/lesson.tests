@@ -153,7 +153,7 @@ test "a referred case is worked as far as the table goes, and no further" {
 }
 
 test "a referred case still lists who is excluded" {
-  family = "wife, father's father, full sister, maternal sister"
+  family = "wife, father's father, full sister, paternal sister, maternal sister"
   expect headlines(family, :exclusions) == ["maternal sister: excluded by rule E5"]
   expect headlines(family, :fractions) == ["Ask the teacher: rule T2 reserves this case"]
 }

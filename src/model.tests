@@ -335,3 +335,37 @@ test "the sample table refers only the cases that it means to" {
     }
   }
 }
+
+fn count_of(family: [Member], kinds: [Str]) -> Int {
+  family.filter(member => kinds.has(member.name)).sum(member => member.count)
+}
+
+test "the sample's grandfather has a choice exactly when he inherits beside siblings" {
+  var rng = random.new(12), chosen = 0
+  for _ in 0..10_000 {
+    family = random_family(edit rng)
+    full = count_of(family, ["full brother", "full sister"])
+    paternal = count_of(family, ["paternal brother", "paternal sister"])
+    has_siblings = count_of(family, ["father's father"]) > 0
+      and full + paternal > 0
+      and count_of(family, ["father", "son", "son's son"]) == 0
+    working = work_out(sample.rules, family)
+    if has_siblings and full > 0 and paternal > 0 {
+      expect working.outcome is :unassigned(:by_rule(_))
+    } else if working.outcome is :unassigned(:by_rule(rule)) {
+      expect rule.id != "T2"
+    } else {
+      expect (working.choice is not none) == has_siblings
+      if not has_siblings { continue }
+      chosen += 1
+      :solved(solution) = working.outcome else panic("the case isn't reserved")
+      for portion in solution.base.portions {
+        has_sister =
+          portion.award.includes("full sister") or portion.award.includes("paternal sister")
+        expect not has_sister or portion.award.ruling is :remainder
+      }
+    }
+  }
+
+  expect chosen >= 200
+}

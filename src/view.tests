@@ -31,9 +31,10 @@ fn adding(names: Str) -> Text {
   keys
 }
 
-// Returns the lines in the step's panel, without their indents.
+// Returns the lines in the step's panel, without their indents or the scrollbar.
 fn step_lines(screen: Str) -> List<Text> {
-  screen.lines()
+  screen.replace("┃", " ")
+    .lines()
     .filter_map(line => line.split_text("│").get(3)?.words().list().join(" "))
     .filter(line => not line.is_empty())
 }
@@ -123,6 +124,16 @@ test "an excluded relative may change one step, or none, or the mother's share" 
     .contains("Steps 2, 3, 5 and 6 changed.")
 }
 
+test "each brother beside the grandfather changes an option's worth, which marks step 2" {
+  screen = screen_after(adding("father's father, full brother") + "+".repeat(each(1..=3)))
+  expect screen.contains("1 Exclusions  2 Fractions*")
+}
+
+test "new arithmetic for the same amounts doesn't mark step 2" {
+  keys = adding("husband, daughter, daughter, mother, father's father, full brother") + "++"
+  expect screen_after(keys).contains("Added full brother. Step 6 changed.")
+}
+
 test "removing a relative is compared too" {
   expect screen_after(adding("wife, son, son") + "-")
     .contains("Removed son. Steps 2, 5 and 6 changed.")
@@ -133,7 +144,8 @@ test "a relative who is refused changes nothing" {
 }
 
 test "a referred case doesn't show the last family's shares" {
-  screen = screen_after(adding("wife, full sister, father's father") + "{each(2..=6)}")
+  screen =
+    screen_after(adding("wife, full sister, paternal sister, father's father") + "{each(2..=6)}")
   expect screen.contains("Steps 2, 3, 4, 5 and 6 changed.") and not screen.contains("/")
 }
 
@@ -167,6 +179,27 @@ test "a long step scrolls" {
   expect not screen_after(keys, (80, 16)).contains("by rule R3")
   expect screen_after(keys + page_down.repeat(3), (80, 16)).contains("by rule R3")
   expect screen_after(keys + page_down + page_up, (80, 16)) == screen_after(keys, (80, 16))
+}
+
+test "all of a choice's working can be read at 80 by 24, a page at a time" {
+  names = each(
+    "wife, father, mother",
+    "husband, mother, full sister, full sister, father's father",
+    "wife, daughter, mother, father's father, paternal brother, paternal sister",
+  )
+  keys = adding(names) + "2"
+  var app = App.new(sample), session = ui.Session.new((80, 24))
+  session.send_keys(keys)
+  var seen = step_lines(render(edit session, edit app))
+  for _ in 0..5 {
+    session.send_keys(page_down)
+    page = step_lines(render(edit session, edit app))
+    overlap =
+      page.find_last_where(line => line == seen[seen.size - 1]) else panic("lines were skipped")
+    seen.extend(page[overlap + 1..])
+  }
+
+  expect seen.join(" ") == app.marked_entries(:fractions).flat_map(expected_lines).join(" ")
 }
 
 test "no keys break the screen, whatever its size" (choices: List<u8>, columns: u8, rows: u8) {

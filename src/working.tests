@@ -43,12 +43,34 @@ test "totals below one" {
   expect answer("4 wife, 9 daughter, father's mother, mother's mother") == "1440: 45 112 126 126"
 }
 
+test "a grandfather with siblings" {
+  expect answer("father's father, full brother") == "2: 1 1"
+  expect answer("father's father, 2 full brother") == "3: 1 1"
+  expect answer("father's father, 3 full brother") == "9: 3 2"
+  expect answer("father's father, 4 full brother") == "6: 2 1"
+  expect answer("mother, father's father, 5 full brother") == "18: 3 5 2"
+  expect answer("husband, 2 daughter, mother, father's father, full brother") == "15: 3 4 2 2 0"
+  expect answer("wife, father's father, paternal sister") == "4: 1 2 1"
+  expect answer("daughter, father's father, full sister") == "6: 3 2 1"
+}
+
+test "with another sibling or a descendant, it isn't al-akdariyya" {
+  expect answer("husband, mother, father's father, 2 full sister") == "12: 6 2 2 1"
+  expect answer("husband, mother, father's father, full sister, maternal sister") == "18: 9 3 4 2 -"
+  expect answer("husband, daughter, mother, father's father, full sister") == "13: 3 6 2 2 0"
+}
+
 test "cases that the sample leaves to the teacher" {
   family = each(
     "husband",
     "husband, wife, son",
     "wife, mother's brother",
     "husband, mother, father's father, full sister",
+    "husband, mother, father's father, paternal sister",
+    "husband, mother, father's father, mother's mother, full sister, brother's son",
+    "wife, father's father, full sister, paternal sister",
+    "father's father, full brother, paternal brother",
+    "husband, mother, father's father, full brother, 2 maternal brother",
     "husband, mother, full brother, 2 maternal brother",
   )
   expect answer(family) == "referred"

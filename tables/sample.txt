@@ -66,31 +66,39 @@ F6  | daughter         | 2/3 | at least 2 daughter and no son | Qur'an 4:11
 F7  | son's daughter   | 1/2 | exactly 1 son's daughter and no daughter or son's son
 F8  | son's daughter   | 2/3 | at least 2 son's daughter and no daughter or son's son
 F9  | son's daughter   | 1/6 | exactly 1 daughter and no son's son | completing two thirds
-F10 | forefather       | 1/6 | descendant
+F10 | father           | 1/6 | descendant
 F11 | mother           | 1/6 | descendant | Qur'an 4:11
 F12 | mother           | 1/6 | at least 2 sibling | Qur'an 4:11
 F13 | mother           | 1/3 | no descendant or spouse and at most 1 sibling | Qur'an 4:11
 F14 | mother           | 1/3 | no descendant or father and at most 1 sibling | Qur'an 4:11
 F15 | mother           | 1/3 of the rest | spouse and father and no descendant and at most 1 sibling | the two cases of Umar
 F17 | grandmother      | 1/6 | always
-F18 | full sister      | 1/2 | exactly 1 full sister and no full brother or descendant | Qur'an 4:176
-F19 | full sister      | 2/3 | at least 2 full sister and no full brother or descendant | Qur'an 4:176
-F20 | paternal sister  | 1/2 | exactly 1 paternal sister and no full sister or paternal brother or descendant
-F21 | paternal sister  | 2/3 | at least 2 paternal sister and no full sister or paternal brother or descendant
-F22 | paternal sister  | 1/6 | exactly 1 full sister and no paternal brother or descendant | completing two thirds
+F18 | full sister      | 1/2 | exactly 1 full sister and no full brother or descendant or father's father | Qur'an 4:176
+F19 | full sister      | 2/3 | at least 2 full sister and no full brother or descendant or father's father | Qur'an 4:176
+F20 | paternal sister  | 1/2 | exactly 1 paternal sister and no full sister or paternal brother or descendant or father's father
+F21 | paternal sister  | 2/3 | at least 2 paternal sister and no full sister or paternal brother or descendant or father's father
+F22 | paternal sister  | 1/6 | exactly 1 full sister and no paternal brother or descendant or father's father | completing two thirds
 F23 | maternal sibling | 1/6 | exactly 1 maternal sibling | Qur'an 4:12
 F24 | maternal sibling | 1/3 | at least 2 maternal sibling | Qur'an 4:12
 
 # The remainder ('asaba)
 R1 | son x2, daughter                     | remainder | son | Qur'an 4:11
 R2 | son's son x2, son's daughter         | remainder | son's son
-R3 | forefather                           | remainder | no male descendant
-R4 | full brother x2, full sister         | remainder | full brother | Qur'an 4:176
-R5 | full sister                          | remainder | female descendant and no full brother
-R6 | paternal brother x2, paternal sister | remainder | paternal brother
-R7 | paternal sister                      | remainder | female descendant and no paternal brother
+R3 | father                               | remainder | no male descendant
+R4 | full brother x2, full sister         | remainder | full brother and no father's father | Qur'an 4:176
+R5 | full sister                          | remainder | female descendant and no full brother or father's father
+R6 | paternal brother x2, paternal sister | remainder | paternal brother and no father's father
+R7 | paternal sister                      | remainder | female descendant and no paternal brother or father's father
 R8 | brother's son                        | remainder | always
 R9 | father's brother                     | remainder | always
+
+# The father's father is like the father, unless full or paternal siblings are heirs beside him
+G1 | father's father | 1/6 | male descendant
+G2 | father's father | 1/6 | female descendant and no full sibling or paternal sibling
+G3 | father's father | remainder | no male descendant or full sibling or paternal sibling
+G4 | father's father | best of remainder, 1/3 of the rest, 1/6 | full sibling or paternal sibling and no male descendant
+G5 | father's father x2, full brother x2, full sister | remainder | father's father and full sibling and no male descendant | muqasama
+G6 | father's father x2, paternal brother x2, paternal sister | remainder | father's father and paternal sibling and no male descendant | muqasama
 
 # Totals above one ('awl) and below one (radd)
 A1 | everyone   | reduced   | always | 'awl
@@ -100,5 +108,6 @@ A2 | blood heir | increased | always | radd
 
 # Cases for the teacher
 T1 | spouse                         | refer | husband and wife | nobody leaves both a husband and a wife
-T2 | full sibling, paternal sibling | refer | father's father | the schools differ on a grandfather with siblings
+T2 | full sibling                   | refer | father's father and paternal sibling | the schools differ on a grandfather with both kinds of sibling
 T3 | full brother                   | refer | husband and mother or grandmother and at least 2 maternal sibling and no descendant | the schools differ on al-mushtaraka
+T4 | full sister, paternal sister   | refer | husband and mother and father's father and exactly 1 sibling and no descendant | the schools differ on al-akdariyya
