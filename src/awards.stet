@@ -2,7 +2,7 @@
 import ./exact { Fraction, divides, divides_times_euclid, euclid, euclid_divides }
 import ./rules { Count, Member, Rule, Ruling }
 
-part proofs/awards
+part proofs/awards, proofs/choice_referrals
 
 // What one rule gives, and those in this family who share it. `ruling` is the rule's own, until
 // a choice is replaced by the option that won.
@@ -22,6 +22,13 @@ pub type Referral =
 
 // Returns none if the rule names none of them.
 pub fn Award.among(heirs: [Member], rule: Rule) -> Award? {
+  claim match result {
+    some(award) => award.rule == rule
+      and award.ruling == rule.ruling
+      and are_takers_of(award.takers, rule, heirs)
+    none => every heir in heirs { not rule.is_about(heir.name) }
+  }
+
   takers = takers_among(heirs, rule)
   if takers.is_empty() { none } else { Award { rule, ruling: rule.ruling, takers } }
 }
@@ -34,7 +41,17 @@ pub fn Award.plain_fraction(self) -> Fraction? {
 
 // Returns the award as a fraction of the estate, or none for the remainder.
 pub fn Award.fraction(self, rest: Fraction) -> Fraction? {
+  claim @comes_to(result, rest)
+
   if @ruling is :of_rest(fraction) { fraction.mul(rest) } else { @plain_fraction() }
+}
+
+pub spec fn Award.comes_to(self, amount: Fraction?, rest: Fraction) -> Bool {
+  match @ruling {
+    :fixed(fraction) => amount == fraction
+    :of_rest(fraction) => amount is some(product) and product.is_product(fraction, rest)
+    else => amount is none
+  }
 }
 
 // `heirs` are those of the family who aren't excluded.
@@ -55,6 +72,8 @@ pub fn assign(rules: [Rule], family: [Member], heirs: [Member]) -> List<Award> {
 
   // Every rule that gives something is followed, and just once.
   claim if succeeds { follows_each_rule(result, rules, family, heirs) }
+
+  claim if succeeds { has_no_rivals(result) and has_sound_choice(result) }
 
   // The case is referred exactly when the table doesn't settle it, and for a true reason.
   claim succeeds == is_settled(rules, family, heirs)
@@ -94,7 +113,12 @@ pub fn assign(rules: [Rule], family: [Member], heirs: [Member]) -> List<Award> {
     followed_rules_agree(a, b, awards, heirs)
   }
 
-  check_choices(awards)
+  check_choices(awards) catch referral {
+    proof fault_is_true(referral, awards, rules, family, heirs)
+    fail referral
+  }
+
+  proof choices_can_be_made(awards, rules, family, heirs)
   proof awards_reach_those_provided_for(awards, rules, family, heirs)
   left_out = heirs.filter(heir => not awards.any(award => award.includes(heir.name)))
   if not left_out.is_empty() { fail Referral.no_rule_for(left_out.map(heir => heir.name)) }
@@ -104,19 +128,45 @@ pub fn assign(rules: [Rule], family: [Member], heirs: [Member]) -> List<Award> {
 // There's one remainder, and a relative has one fraction, though they may have both.
 fn compete(a: Award, b: Award) -> Bool {
   if a.rule.ruling is :remainder { return b.rule.ruling is :remainder }
-  b.rule.ruling.is_fraction() and share_a_taker(a, b)
+  b.rule.ruling.is_fraction() and a.takers.any(taker => b.includes(taker.name))
+}
+
+pub spec fn has_no_rivals(awards: [Award]) -> Bool {
+  every a in awards {
+    every b in awards { a == b or not compete(a, b) }
+  }
+}
+
+// There's one choice at most, and if it lists the remainder, its heir has a part in that.
+pub spec fn has_sound_choice(awards: [Award]) -> Bool {
+  every a in awards {
+    not is_stranded(a, awards) and every b in awards {
+      if a.ruling is :best_of(_) and b.ruling is :best_of(_) { a == b }
+    }
+  }
+}
+
+spec fn is_stranded(choice: Award, awards: [Award]) -> Bool {
+  choice.ruling.lists_remainder() and every award in awards {
+    not (award.ruling is :remainder and award.includes_all(choice))
+  }
 }
 
 fn check_choices(awards: [Award]) {
+  claim if succeeds { has_sound_choice(awards) }
+  claim if fails Referral(referral) { is_fault_in(awards, referral) }
+
   choices = awards.filter(award => award.ruling is :best_of(_))
   choice = choices.first() else return
   if choices.get(1) is some(second) { fail Referral.two_choices(choice.rule, second.rule) }
 
-  has_part = awards.any(award => award.ruling is :remainder and share_a_taker(choice, award))
+  has_part = awards.any(award => award.ruling is :remainder and award.includes_all(choice))
   if choice.ruling.lists_remainder() and not has_part { fail Referral.no_remainder(choice.rule) }
 }
 
-fn share_a_taker(a: Award, b: Award) -> Bool { a.takers.any(taker => b.includes(taker.name)) }
+fn Award.includes_all(self, other: Award) -> Bool {
+  other.takers.all(taker => @includes(taker.name))
+}
 
 // There's an heir, no rule reserves the case, no two disagree, each heir is given something, and
 // any choice can be made.
@@ -151,10 +201,14 @@ spec fn are_two_choices(a: Rule, b: Rule, family: [Member], heirs: [Member]) -> 
 
 spec fn lacks_remainder(choice: Rule, rules: [Rule], family: [Member], heirs: [Member]) -> Bool {
   has_part = any rule in rules {
-    rule.ruling is :remainder and rule.is_met_by(family) and share_an_heir(choice, rule, heirs)
+    rule.ruling is :remainder and rule.is_met_by(family) and names_all_of(rule, choice, heirs)
   }
 
   choice.ruling.lists_remainder() and applies(choice, family, heirs) and not has_part
+}
+
+spec fn names_all_of(rule: Rule, other: Rule, heirs: [Member]) -> Bool {
+  every heir in heirs { rule.is_about(heir.name) or not other.is_about(heir.name) }
 }
 
 spec fn share_an_heir(a: Rule, b: Rule, heirs: [Member]) -> Bool {
@@ -208,6 +262,7 @@ pub spec fn follows_each_rule(
 
 pub spec fn is_founded(award: Award, rules: [Rule], family: [Member], heirs: [Member]) -> Bool {
   rules.has(award.rule)
+    and award.ruling == award.rule.ruling
     and award.rule.is_met_by(family)
     and are_takers_of(award.takers, award.rule, heirs)
 }

@@ -11,7 +11,7 @@ fn chosen(text: Str, rows: [Str]) -> Text {
     if valued == choice.best() { "[{valued.worth}]" } else { "{valued.worth}" }
   })
 
-  base = find_base(choice.awards(family))
+  base = choice.base(family)
   given = base.portions.map(portion => {
     "{portion.award.takers.map(taker => taker.name).join("+")} {base.fraction(portion.parts)}"
   })

@@ -100,16 +100,26 @@ pub fn Fraction.new(numerator: Nat, denominator: Nat) -> Fraction {
 }
 
 pub fn Fraction.mul(self, other: Fraction) -> Fraction {
-  claim result.is_ratio(
-    @numerator.value() * other.numerator.value(),
-    @denominator.value() * other.denominator.value(),
-  )
+  claim result.is_product(self, other)
 
   Fraction.new(@numerator.mul(other.numerator), @denominator.mul(other.denominator))
 }
 
+pub spec fn Fraction.exceeds(self, other: Fraction) -> Bool {
+  @numerator.value() * other.denominator.value() > other.numerator.value() * @denominator.value()
+}
+
 pub fn Fraction.is_above(self, other: Fraction) -> Bool {
+  claim result == @exceeds(other)
+
   @numerator.mul(other.denominator).compare(other.numerator.mul(@denominator)) > 0
+}
+
+pub spec fn Fraction.is_product(self, a: Fraction, b: Fraction) -> Bool {
+  @is_ratio(
+    a.numerator.value() * b.numerator.value(),
+    a.denominator.value() * b.denominator.value(),
+  )
 }
 
 // It equals `part` over `whole`.
@@ -151,4 +161,20 @@ pub proof fn divides_times_euclid(factor: Int, n: Int, a: Int, b: Int) {
   claim divides(factor, n * euclid(a, b))
 
   if b > 0 { divides_times_euclid(factor, n, b, a % b) }
+}
+
+// If `middle` is `b` of the whole, then `a` of that is `a` times `b` of the whole.
+pub proof fn ratio_of_product(
+  product: Fraction,
+  a: Fraction,
+  b: Fraction,
+  part: Int,
+  middle: Int,
+  whole: Int,
+) {
+  require product.is_product(a, b), b.is_ratio(middle, whole)
+  claim a.is_ratio(part, middle) == product.is_ratio(part, whole)
+
+  prove a.numerator.value() * middle * product.denominator.value()
+    == product.numerator.value() * whole * a.denominator.value()
 }

@@ -1,6 +1,6 @@
 // Writes out step 2: each award, how the rest is found, and how a choice is made.
 import ./awards { Award }
-import ./choices { Choice, Valued, own_part, own_takers, remainder_in }
+import ./choices { Choice, Valued, own_takers, remainder_in }
 import ./division { heads }
 import ./entries { Entry, cite, list_in_words }
 import ./exact { Fraction, nat }
@@ -8,13 +8,15 @@ import ./parts { Portion, Split, rest_after, total }
 import ./rules { Member, Ruling }
 
 pub fn explain_fractions(base: Split, choice: Choice?, family: [Member]) -> List<Entry> {
-  awards = base.awards()
-  drawing = awards.filter(award => award.rule.ruling is :of_rest(_))
-  if drawing.is_empty() and choice is none {
-    return awards.map(award => explain_award(award, family))
+  claim every entry in result { not entry.is_referral }
+
+  if choice is none and not base.portions.any(portion => portion.award.ruling is :of_rest(_)) {
+    return base.portions.map(portion => explain_award(portion.award, family))
   }
 
   // Each amount comes after those that it depends on.
+  awards = base.awards()
+  drawing = awards.filter(award => award.rule.ruling is :of_rest(_))
   plain = awards.filter(award => award.rule.ruling is :fixed(_))
   var written = plain.map(award => explain_award(award, family))
   if choice is some(made) and made.options.any(valued => valued.option is not :fixed(_)) {
@@ -81,8 +83,7 @@ fn explain_rest(subject: Str, base: Split) -> Entry {
 
 fn explain_choice(choice: Choice, family: [Member]) -> List<Entry> {
   best = choice.best()
-  rest = rest_after(choice.others.awards())
-  var written = List.filled_by(choice.options.size, at => explain_option(choice, at, rest, family))
+  var written = List.filled_by(choice.options.size, at => explain_option(choice, at, family))
   tied = choice.options.filter(valued => valued.worth == best.worth)
   if tied.size > 1 {
     listed = list_in_words(tied.map(valued => in_words(valued.option.ruling())))
@@ -100,32 +101,31 @@ fn explain_choice(choice: Choice, family: [Member]) -> List<Entry> {
   ]
 }
 
-fn explain_option(choice: Choice, at: Size, rest: Fraction, family: [Member]) -> Entry {
+fn explain_option(choice: Choice, at: Size, family: [Member]) -> Entry {
   Valued { option, worth } = choice.options[at]
   subject = "{holders(choice.award)}, option {at + 1}"
   reasons: List<Text> = match option {
     :fixed(_) => return Entry { subject, finding: "{worth}" }
-    :of_rest(fraction) => ["{product(fraction, rest)}."]
-    :remainder => explain_own_part(choice, rest, family)
+    :of_rest(fraction) => ["{product(fraction, choice.rest)}."]
+    :remainder => explain_own_part(choice, family)
   }
 
   Entry { subject, finding: "{in_words(option.ruling())} is {amount(worth)}", reasons }
 }
 
-fn explain_own_part(choice: Choice, rest: Fraction, family: [Member]) -> List<Text> {
+fn explain_own_part(choice: Choice, family: [Member]) -> List<Text> {
   Portion { award: sharers, parts } = remainder_in(choice.others)
   remainder = choice.others.fraction(parts)
   var reasons = List<Text>()
   drawing = choice.others.awards().filter(award => award.ruling is :of_rest(_))
   if not drawing.is_empty() {
-    taken = list_in_words(drawing.map(award => product(fraction_of_rest(award), rest)))
+    taken = list_in_words(drawing.map(award => product(fraction_of_rest(award), choice.rest)))
     reasons.push("Others would take {taken}, {by_rules(drawing)}, and leave {amount(remainder)}.")
   }
 
-  counted = "{heads(own_takers(choice.award, sharers))} of {heads(sharers.takers)}"
-  reasons.push(
-    "{product(remainder, own_part(choice.award, sharers))}, as the heads are {counted} {by_rules([sharers])}."
-  )
+  (own, all) = (heads(own_takers(choice.award, sharers)), heads(sharers.takers))
+  arithmetic = product(remainder, Fraction.new(own, all))
+  reasons.push("{arithmetic}, as the heads are {own} of {all} {by_rules([sharers])}.")
 
   // With nobody left to take the remainder, no other entry quotes its rule.
   if sharers.takers.size == 1 and choice.best().option is not :remainder {

@@ -1,7 +1,9 @@
 // An estate that's cut into equal parts, and step 3, which finds how many to start with.
 import big { Nat }
 import ./awards { Award }
-import ./exact { Fraction, divides, least_common_multiple, nat }
+import ./exact { Fraction, divides, least_common_multiple, nat, ratio_of_product }
+
+part proofs/parts
 
 // Until it's adjusted, the portions may add up to more or less than the denominator.
 pub data Split { denominator: Nat, portions: List<Portion> } where not denominator.is_zero()
@@ -13,6 +15,20 @@ pub fn Portion.holds_fraction(self) -> Bool { @award.ruling.is_fraction() and no
 pub spec fn sum_of(portions: [Portion]) -> Int { portions.sum(portion => portion.parts.value()) }
 
 pub spec fn Split.is_whole(self) -> Bool { sum_of(@portions) == @denominator.value() }
+
+pub spec fn Split.is_exact(self) -> Bool {
+  @has_exact_fractions() and @has_exact_remainder() and @has_exact_rest()
+}
+
+// The rest depends on nothing but the plain fractions.
+spec fn Split.has_exact_rest(self) -> Bool {
+  plain = plain_fractions(@portions.map(portion => portion.award))
+  is_common_denominator(@denominator, plain) and @rest_parts() == parts_left(plain, @denominator)
+}
+
+pub spec fn plain_fractions(awards: [Award]) -> [Fraction] {
+  awards.filter_map(award => award.plain_fraction())
+}
 
 // Each fraction is exactly what its ruling says, of the estate or of the rest.
 pub spec fn Split.has_exact_fractions(self) -> Bool {
@@ -78,8 +94,10 @@ pub fn Split.fraction(self, parts: Nat) -> Fraction { Fraction.new(parts, @denom
 // Puts the fractions over their lowest common denominator. The remainder is what they leave, which
 // may be nothing.
 pub fn find_base(awards: [Award]) -> Split {
-  claim result.has_exact_fractions() and result.has_exact_remainder()
+  proved require every award in awards { award.ruling is not :best_of(_) }
+  claim result.is_exact()
   claim result.portions.map(portion => portion.award) == awards
+  claim rest_after(awards).is_ratio(result.rest_parts(), result.denominator.value())
 
   rest = rest_after(awards)
   fractions = awards.map(award => award.fraction(rest))
@@ -88,16 +106,25 @@ pub fn find_base(awards: [Award]) -> Split {
     Portion { award: awards[at], parts: fractions[at]?.parts_of(denominator) else left }
   })
 
-  Split { denominator, portions }
+  base = Split { denominator, portions }
+  proof base_is_exact(base, awards, fractions, rest)
+  base
 }
 
 pub fn rest_after(awards: [Award]) -> Fraction {
+  claim is_left_by(result, plain_fractions(awards))
+
   (left, denominator) = left_by(awards.filter_map(award => award.plain_fraction()))
-  Fraction.new(left, denominator)
+  rest = Fraction.new(left, denominator)
+  proof left_over_any_denominator(rest, plain_fractions(awards), denominator)
+  rest
 }
 
 // Returns how many parts the fractions leave, and out of how many.
 fn left_by(fractions: [Fraction]) -> (Nat, Nat) {
+  claim is_common_denominator(result.1, fractions)
+  claim result.0.value() == parts_left(fractions, result.1)
+
   denominator = least_common_multiple(fractions.map(fraction => fraction.denominator))
   var taken = nat(0)
   for fraction in fractions { taken = taken.add(fraction.parts_of(denominator)) }

@@ -7,6 +7,8 @@ import ./exclusions { Exclusion, excludes, heirs_of, is_excluded }
 import ./parts { Split }
 import ./rules { Member, Rule }
 
+part proofs/working
+
 pub data Working { exclusions: List<Exclusion>, choice: Choice? = none, outcome: Outcome }
 
 // A case that's referred has the steps before the referral, and no shares.
@@ -27,7 +29,7 @@ pub fn Solution.adjusted(self) -> Split { @adjustment?.split else @base }
 
 pub fn work_out(rules: [Rule], family: [Member]) -> Working {
   // A case is solved if the table settles it, and is otherwise referred for a true reason.
-  claim result.outcome.is_warranted(rules, family)
+  claim result.is_warranted(rules, family)
 
   // Whether or not the case is referred, no exclusion is missed, and each is of a living relative.
   claim family.filter(member => not is_excluded(result.exclusions, member.name))
@@ -47,7 +49,7 @@ pub fn work_out(rules: [Rule], family: [Member]) -> Working {
     }
   }
 
-  // A fixed fraction comes from a rule that fits, and only an adjustment that names one of its
+  // A fraction comes from a rule that fits, and only an adjustment that names one of its
   // holders changes it.
   claim if result.outcome is :solved(solution) {
     solution.base.portions.all(
@@ -55,6 +57,14 @@ pub fn work_out(rules: [Rule], family: [Member]) -> Working {
     )
       and solution.base.has_exact_fractions()
       and solution.follows_from_base()
+  }
+
+  // Someone with a choice gets what its best option is worth, and nothing by any other.
+  claim if result.choice is some(choice)
+      and result.outcome is :unadjusted(base, _) | :solved(Solution { base, .. }) {
+    choice.is_fair()
+      and choice.is_paid_in(base)
+      and every portion in base.portions { is_no_other_option(portion.award, choice) }
   }
 
   // Nobody is quietly left out of a completed division.
@@ -79,39 +89,70 @@ pub fn work_out(rules: [Rule], family: [Member]) -> Working {
     return Working { exclusions: excluded, outcome: :unassigned(referral) }
   }
 
-  prove every award in assigned {
-    every taker in award.takers { not is_excluded(excluded, taker.name) }
+  choice = choices.choose(assigned)
+  base = choice?.base(heirs) else parts.find_base(assigned)
+  spec given = base.portions.map(portion => portion.award)
+  prove if choice is some(made) { is_made_soundly(made, given, rules, family, heirs) } by {
+    if choice is some(made) {
+      choice_comes_last(made, assigned, rules, family, heirs)
+      choice_keeps_heirs(made, assigned, given, rules, family, heirs)
+    }
   }
 
-  choice = choices.choose(assigned)
-  given = choice?.awards(heirs) else assigned
-  Working { exclusions: excluded, choice, outcome: divide_estate(rules, family, given) }
+  prove every award in given { is_sound(award, rules, family, heirs) }
+  prove every heir in heirs {
+    base.portions.any(portion => portion.award.includes(heir.name))
+  }
+
+  prove is_base_for(base, choice, rules, family)
+  prove every portion in base.portions {
+    every taker in portion.award.takers { not is_excluded(excluded, taker.name) }
+  }
+
+  Working { exclusions: excluded, choice, outcome: divide_estate(rules, family, base) }
 }
 
-spec fn Outcome.is_warranted(self, rules: [Rule], family: [Member]) -> Bool {
+spec fn Working.is_warranted(self, rules: [Rule], family: [Member]) -> Bool {
   heirs = heirs_of(rules, family)
-  match self {
+  match @outcome {
     :unassigned(referral) =>
       not awards.is_settled(rules, family, heirs) and referral.is_true(rules, family, heirs)
-    :unadjusted(base, referral) => is_base_for(base, rules, family)
+    :unadjusted(base, referral) => is_base_for(base, @choice, rules, family)
       and not adjustments.is_settled(rules, family, base)
       and referral.is_true(rules, family, base)
-    :solved(solution) => is_base_for(solution.base, rules, family)
+    :solved(solution) => is_base_for(solution.base, @choice, rules, family)
       and adjustments.is_settled(rules, family, solution.base)
   }
 }
 
 // The table settles who takes what, and `base` has all of that and nothing else.
-spec fn is_base_for(base: Split, rules: [Rule], family: [Member]) -> Bool {
+spec fn is_base_for(base: Split, choice: Choice?, rules: [Rule], family: [Member]) -> Bool {
   heirs = heirs_of(rules, family)
   given = base.portions.map(portion => portion.award)
+  follows_rules = match choice {
+    none => is_assignment(given, rules, family, heirs)
+    some(made) => is_assignment(made.other_awards() + [made.award], rules, family, heirs)
+      and made.leads_to(given, heirs)
+  }
+
   awards.is_settled(rules, family, heirs)
-    and awards.follows_each_rule(given, rules, family, heirs)
-    and base.has_exact_fractions()
-    and base.has_exact_remainder()
-    and every award in given {
-      award.rule.ruling.is_share() and awards.is_founded(award, rules, family, heirs)
-    }
+    and follows_rules
+    and base.is_exact()
+    and every award in given { award.ruling is not :best_of(_) }
+}
+
+spec fn is_assignment(assigned: [Award], rules: [Rule], family: [Member], heirs: [Member]) -> Bool {
+  awards.follows_each_rule(assigned, rules, family, heirs) and every award in assigned {
+    award.rule.ruling.is_share() and awards.is_founded(award, rules, family, heirs)
+  }
+}
+
+// Whatever the heir takes is the best option, or else a remainder that the choice doesn't list.
+spec fn is_no_other_option(award: Award, choice: Choice) -> Bool {
+  if any taker in award.takers { choice.award.includes(taker.name) } {
+    award.ruling == choice.options[choice.winner].option.ruling()
+      or (award.ruling is :remainder and not choice.award.ruling.lists_remainder())
+  }
 }
 
 // Steps 4 to 6: an adjustment does just what its rule says, enlarging changes nobody's fraction,
@@ -135,37 +176,33 @@ spec fn may_take_surplus(rules: [Rule], name: Str) -> Bool {
   rules.any(rule => rule.ruling is :surplus and rule.is_about(name))
 }
 
-fn divide_estate(rules: [Rule], family: [Member], assigned: [Award]) -> Outcome {
-  proved require every award in assigned {
-    every taker in award.takers { family.any(member => member.name == taker.name) }
-  }
+fn divide_estate(rules: [Rule], family: [Member], base: Split) -> Outcome {
+  proved require adjustments.is_within_family(base, family)
 
   claim if result is :solved(solution) {
     every name: Text {
       may_take_surplus(rules, name)
         or not has_share(solution.division.shares, name)
-        or assigned.any(award => award.includes(name))
+        or base.portions.any(portion => portion.award.includes(name))
     }
   }
 
   claim if result is :solved(solution) {
     every name: Text {
-      if assigned.any(award => award.includes(name)) { has_share(solution.division.shares, name) }
+      if base.portions.any(portion => portion.award.includes(name)) {
+        has_share(solution.division.shares, name)
+      }
     }
   }
 
   claim result is not :unassigned(_)
   claim if result is :unadjusted(split, _) | :solved(Solution { base: split, .. }) {
-    split.portions.map(portion => portion.award) == assigned
-      and split.has_exact_fractions()
-      and split.has_exact_remainder()
-      and (result is :solved(_)) == adjustments.is_settled(rules, family, split)
+    split == base and (result is :solved(_)) == adjustments.is_settled(rules, family, split)
   }
 
   claim if result is :unadjusted(split, reason) { reason.is_true(rules, family, split) }
   claim if result is :solved(solution) { solution.follows_from_base() }
 
-  base = parts.find_base(assigned)
   adjustment = adjustments.adjust(rules, family, base) catch referral {
     return :unadjusted(base, referral)
   }

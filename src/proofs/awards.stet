@@ -82,7 +82,7 @@ proof fn alike_rules_have_equal_takers(
   prove every at, one in ours { one == theirs[at] }
 }
 
-proof fn takers_are_those_named(takers: [Taker], rule: Rule, heirs: [Member]) {
+pub proof fn takers_are_those_named(takers: [Taker], rule: Rule, heirs: [Member]) {
   require are_takers_of(takers, rule, heirs)
   claim every heir in heirs {
     rule.is_about(heir.name) == any taker in takers { taker.name == heir.name }
