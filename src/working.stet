@@ -105,6 +105,7 @@ pub fn work_out(rules: [Rule], family: [Member]) -> Working {
   }
 
   prove is_base_for(base, choice, rules, family)
+  proof takers_are_in_family(base, rules, family, heirs)
   prove every portion in base.portions {
     every taker in portion.award.takers { not is_excluded(excluded, taker.name) }
   }

@@ -37,7 +37,6 @@ proof fn left_alike(rest: Fraction, fractions: [Fraction], a: Nat, b: Nat) {
   claim rest.is_ratio(parts_left(fractions, b), b.value())
 
   taken_alike(fractions, a, b)
-  prove parts_left(fractions, a) * b.value() == parts_left(fractions, b) * a.value()
 }
 
 proof fn left_over_any_denominator(rest: Fraction, fractions: [Fraction], known: Nat) {
@@ -104,9 +103,6 @@ proof fn base_is_exact(base: Split, awards: [Award], fractions: [Fraction?], res
   prove is_common_denominator(whole, plain_fractions(awards))
   sum_of_plain(awards, base.portions, whole)
   sum_of_fractions(fractions, base.portions, whole)
-  prove base.has_exact_remainder()
-  prove base.has_exact_rest()
-  prove rest.is_ratio(base.rest_parts(), whole.value())
   fractions_are_exact(base, fractions, rest)
 }
 

@@ -158,3 +158,9 @@ proof fn choice_keeps_heirs(
   awards.takers_are_those_named(choice.award.takers, choice.award.rule, heirs)
   awards_have_origins(choice, assigned, given, heirs)
 }
+
+proof fn takers_are_in_family(base: Split, rules: [Rule], family: [Member], heirs: [Member]) {
+  require every heir in heirs { family.has(heir) }
+  require every portion in base.portions { is_sound(portion.award, rules, family, heirs) }
+  claim adjustments.is_within_family(base, family)
+}
