@@ -53,10 +53,23 @@ fn large_table() -> Text {
   text
 }
 
+// The first of 100 heirs has 1,000 options, and the others each draw on the rest.
+fn large_choice() -> Text {
+  options = List.filled_by(999, at => "1/{1000 - at} of the rest").join(", ")
+  var text = "relative | elder\nG | elder | best of remainder, {options} | always\n"
+  text.add("R | everyone | remainder | always\n")
+  for n in 2..=100 {
+    text.add("relative | heir {n}\nF{n} | heir {n} | 1/{200 + n} of the rest | always\n")
+  }
+
+  text
+}
+
 fn main() {
   down = "\x1b[B"
   play(sample, "{down}+{down}++6", "son: 7/16, or 7 parts of 16, to each of 2")
 
   // This is how the numerator of (1/2) / (1/2 + 1/3 + … + 1/101) begins.
   play(large_table(), "+{down}".repeat(100) + "6", "heir 2: 140835157964019203872358294049")
+  play(large_choice(), "+{down}".repeat(100) + "2", "elder, option 1: the remainder is")
 }
