@@ -13,7 +13,7 @@
 7. If I have a choice, I'm given exactly one of its options, and none that's listed is worth more.
 8. My fraction of the rest is exactly that, unless a cited rule adjusts it.
 9. The order of a table's rules never affects the shares.
-10. A table with no fraction of the rest and no choice has neither in its working.
+10. A table with no fraction of the rest and no choice gives the same working as before those rulings existed.
 
 ## Other rules
 - If several rules come to the same thing for a family, it's given once, and the first is cited.
@@ -22,7 +22,7 @@
 - Options are valued on the rest that the other heirs' plain fractions leave. If a plain fraction wins and others draw on the rest, step 2 finds the rest again for them.
 - Where a family has a fraction of the rest or a choice, step 2 is in the order of calculation, and not of the rules. Its amounts, the winner and a tie for the greatest worth are findings, and their arithmetic is a reason.
 - A case is also referred if everyone is excluded, if an adjustment names only some of those who share a fraction, or if a reduction would leave those it names with nothing.
-- A taker of the remainder gets nothing when the fixed fractions leave nothing. That's a completed division.
+- A taker of the remainder gets nothing when the fractions leave nothing. That's a completed division.
 - An adjusted base is in its lowest terms. Step 5 multiplies it by the least number that lets each portion divide among its heads.
 - A step has changed when one of its findings has. A different reason for the same finding, such as a second son behind the same exclusion, isn't a change.
 - Nothing is marked as changed after a family's first relative is added, after its last is removed, or after one is refused for passing the table's limit.

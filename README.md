@@ -3,7 +3,7 @@
 A full-screen terminal program for classroom problems in Islamic inheritance. The teacher writes the rules of their school in a table, and the student invents a family. The program works through six steps, and cites the teacher's rules as it goes:
 
 1. **Exclusions:** who is excluded.
-2. **Fractions:** who takes a fixed fraction, and who takes the remainder.
+2. **Fractions:** who takes a fraction, and who takes the remainder. This is also where the rest is found, and the best of several shares is chosen.
 3. **Base:** the common denominator.
 4. **Adjustment:** what happens to a total above or below one.
 5. **Whole parts:** enlarging the denominator until everyone's parts are whole.
@@ -32,7 +32,7 @@ When you add or remove a relative, each step that changed gets a `*`. Inside it,
 
 ## Writing a table
 
-A table is a text file in UTF-8, with `|` between its cells. A line that starts with `#` is a comment. Names can be in any language.
+A table is a text file in UTF-8, with `|` between its cells. A line that starts with `#` is a comment, so a rule that's labeled `#7` is dropped without a warning. Names can be in any language.
 
     title | Our first table
 
@@ -57,10 +57,12 @@ A table is a text file in UTF-8, with `|` between its cells. A line that starts 
 |-|-|
 | `excluded` | They get nothing, and other rules pass them over. |
 | a fraction | They share it between them. Someone marked `x2` takes twice as much as the others. |
-| `remainder` | They share what the fractions leave, in the same way. A relative may have a fraction too. |
+| `1/3 of the rest` | They share that fraction of the rest, in the same way. |
+| `remainder` | They share what all of the fractions leave, in the same way. A relative may have a fraction too. |
+| `best of remainder, 1/3 of the rest, 1/6` | They take whichever option is worth most. WHO is one relative's name, without a weight. |
 | `reduced` | If the total is above one, their fractions shrink in proportion. The others keep theirs. |
 | `increased` | If the total is below one, their fractions grow in proportion. The others keep theirs. |
-| `surplus` | If the total is below one, WHO takes the rest. It's someone outside the family, such as `the public treasury`. To give the rest to a relative, use `remainder` or `increased`. |
+| `surplus` | If the total is below one, WHO takes what's left. It's someone outside the family, such as `the public treasury`. Even `the wife` is taken for an outsider of that name, so to give it to a relative, use `remainder` or `increased`. |
 | `refer` | If one of them is an heir, the case goes to the teacher. |
 
 WHO is a list of relatives and groups, or `everyone`, which is all of the table's relatives.
@@ -69,29 +71,44 @@ WHEN is `always`, or conditions joined by `and`. A condition counts relatives: `
 
 The order of the rules doesn't affect the shares. A case goes to the teacher if two rules that fit it disagree, if a relative is neither excluded nor given anything, or if no rule adjusts a total that needs it. A table with mistakes in it is refused, and their lines are listed.
 
+### The rest
+The rest is what the plain fractions leave before any adjustment, or nothing if they reach one. All fractions of the rest draw on that same rest. Each is then a fraction of the estate like any other, and may be reduced or increased. If it comes to nothing, its takers are listed with nothing, and adjustments pass them over.
+
+### A choice
+`best of` lists two or more different options, each a fraction, a fraction of the rest or `remainder`. An option is worth what WHO, all together, would get by it before any adjustment. The greatest wins, and on a tie the first listed. A plain fraction that wins lessens the rest for others.
+
+`remainder` there means WHO's own part under the remainder rule that fits. If it loses, that rule's other heirs share the remainder without WHO. If it isn't listed, remainder rules apply as usual. The case goes to the teacher if it's listed and no remainder rule that fits names WHO, or if two kinds of heir each have a choice.
+
+A fraction of the rest or a choice counts as a relative's one fraction. Different rulings disagree even if their amounts match, and so do the same options in another order.
+
+The sample table gives the mother a third of the rest (F15), and a grandfather with siblings his choice (G4). It refers a grandfather with both full and paternal siblings, and al-akdariyya.
+
 ## What's proved
 
 For any table that has been read, and any family:
 
 - **The whole estate.** A completed division adds up to exactly the whole estate, and its denominator is large enough for everyone to have whole parts. No step of the working divides with something left over.
-- **Fractions and the remainder.** Each rule that fits the family and gives an heir something is followed, and rules that come to the same thing count once. A fixed fraction is exactly what its rule gives, unless an adjustment names those who hold it. The remainder is what the fractions leave.
-- **Each person's parts.** A fraction or the remainder is shared among all of the heirs whom its rule names, by that rule's weights. Each person gets exactly that, and enlarging the denominator doesn't change it.
+- **Fractions and the remainder.** Each rule that fits the family and gives an heir something is followed, and rules that come to the same thing count once. A fraction, of the estate or of the rest, is exactly what its rule gives, unless an adjustment names those who hold it. The remainder is what the fractions leave.
+- **Choices.** Each listed option is valued as above, and the first of the greatest wins. Before any adjustment, the heir gets just what it's worth, and nothing by another listed option. A remainder that loses is shared by its rule's other heirs.
+- **Each person's parts.** Otherwise, a fraction or the remainder is shared among all of the heirs whom its rule names. It's always shared by that rule's weights. Each person gets exactly that, and enlarging the denominator doesn't change it.
 - **Exclusions.** Every exclusion carries a rule of the table that fits the family, and none is missed, even in a case that's referred. In a completed division, someone who is excluded gets nothing, and every other relative is listed. This supposes that no surplus rule names a relative. Refusing such a table is only tested.
 - **Adjustments.** Every adjustment carries a rule that fits the family, and is for a total on that side of one. Those whom it names keep their proportions to each other. Nobody gains by a reduction, loses by an increase, or has a fraction cut to nothing.
-- **Referrals.** A case is referred, with no shares, if there's no heir, a `refer` rule applies, two rules disagree, an heir is given nothing by any rule, no rule adjusts a total that needs it, or the adjustment names only some who share a fraction or leaves them nothing. No other case is referred, and the reason that's recorded is true.
+- **Referrals.** A case is referred, with no shares, if there's no heir, a `refer` rule applies, two rules disagree, two kinds of heir have a choice, a choice lists a remainder that no rule gives that heir, an heir is given nothing by any rule, no rule adjusts a total that needs it, or the adjustment names only some who share a fraction or leaves them nothing. No other case is referred, and the reason that's recorded is true.
 - **What a step says.** Each exclusion and adjustment is written out with its own rule's label, WHO and RULING. A referral is written at its step, and later steps say only that they weren't reached.
 - **Changes.** Comparing a step of two families marks it exactly when it has gained or lost a finding. From a referral on, lost findings are left out, and the step is marked exactly when it has gained one.
 
 ### Where the proofs stop
 
-They cover every working that finishes. That none ends in a panic is only tested. Putting a fraction in its lowest terms, to read or to show it, is checked on every call, and would panic rather than round.
+They cover every working that finishes. That none ends in a panic is only tested. Putting a fraction in its lowest terms, to read, work out or show it, is checked on every call, and would panic rather than round.
 
 These are only tested:
 
 - Reading a table, including that `2/4` and `1/2` are the same ruling.
-- The short tests that the claims share with the code, such as whether a rule names someone, and whether two findings are the same.
+- The short tests that the claims share with the code, such as whether a rule names someone, whether an adjustment passes over a fraction that came to nothing, and whether two findings are the same.
 - That the base and the multiplier are the least that would do, and that the first of several rules is the one cited.
-- The rest of the wording, including the numbers in it and the rules that a referral quotes.
+- That the order of the rules doesn't affect the shares.
+- The sample table, and that a table with no fraction of the rest and no choice is worked as it was before those rulings existed.
+- The rest of the wording, including all of step 2's arithmetic, the other numbers and the rules that a referral quotes.
 - That the keys build the family, that each edit is compared with the family before it, and that the screen draws every finding, mark and reason.
 
-Shares and referrals are compared with textbook problems, and with a separate model on 10,000 random tables, which reach every kind of referral. The marks and the screen are checked on random families.
+Shares and referrals are compared with textbook problems, and with a separate model on 20,000 random tables, which reach every kind of referral. The marks and the screen are checked on random families.
