@@ -1,7 +1,7 @@
 # Notes
 
 ## Open questions
-- **Should the sample's rule T3 still refer a family that has a father's father?** Take a husband, a mother, a father's father, a full brother and two maternal siblings. He excludes the maternal siblings, so it isn't strictly al-mushtaraka, and it isn't one of the two cases of a grandfather that the sample reserves. But the sample's other referrals were to stay, and T3 fits, so it's referred. To solve it, add `and no father's father` to T3.
+- **Who takes the coins that don't divide?** Three sons can't share 100.00 in whole coins, and neither the ticket nor a table says who gets the last 0.01. Giving it to one of them would be a guessed ruling, and rounding to the nearest coin could pay out more than there is. So each amount is rounded down, and step 6 lists what's left over for the teacher to decide: 3 × 33.33 + 0.01 left over = 100.00. It doesn't go to the taker of a surplus or of the remainder either. The shares stand, so the case isn't referred.
 
 ## Rules that must always hold
 1. A completed division adds up to exactly the whole estate, and everyone has a whole number of parts.
@@ -14,6 +14,10 @@
 8. My fraction of the rest is exactly that, unless a cited rule adjusts it.
 9. The order of a table's rules never affects the shares.
 10. A table with no fraction of the rest and no choice gives the same working as before those rulings existed.
+11. Entering a value never changes my fraction or my parts.
+12. With no value entered, a table's working is the same as before values existed.
+13. My money is my fraction of the value: never more, and less only by a part of one coin. Someone with the same fraction gets the same money.
+14. No coin is made up or lost. The amounts, and anything that's shown as left over, add up to exactly the value.
 
 ## Other rules
 - If several rules come to the same thing for a family, it's given once, and the first is cited.
@@ -26,6 +30,11 @@
 - An adjusted base is in its lowest terms. Step 5 multiplies it by the least number that lets each portion divide among its heads.
 - A step has changed when one of its findings has. A different reason for the same finding, such as a second son behind the same exclusion, isn't a change.
 - Nothing is marked as changed after a family's first relative is added, after its last is removed, or after one is refused for passing the table's limit.
+- A person's money is a finding, and its arithmetic is a reason.
+- A value's digits are 0 to 9. It may have leading zeros, but no spaces.
+- Enter closes the prompt even if the text is refused. The marks then stay, and the message shows until the family is edited, or a value is set or cleared.
+- Entering the same value again, or clearing it when there's none, removes the marks too.
+- `e` does nothing while the teacher's table is shown.
 - From the step at which a case is referred, the last family's lost findings aren't listed, so that they can't be taken for a ruling.
 - Names and labels are matched whatever their case. The taker of a surplus is shown as the table first spells them. The format's own words are English, in lower case, and those used in conditions can't be part of a name. A group can name any relative, but only the groups above it. `everyone` is every relative in the table, wherever they're declared.
 - A surplus rule's WHO is one taker, even if it reads like a list. It's refused if it has a weight, or if a relative or a group stands alone between its commas, `and`s or `or`s. So `husband or wife` is refused, and `son of the road` isn't.
