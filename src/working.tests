@@ -60,6 +60,13 @@ test "with another sibling or a descendant, it isn't al-akdariyya" {
   expect answer("husband, daughter, mother, father's father, full sister") == "13: 3 6 2 2 0"
 }
 
+test "with a father's father, it isn't al-mushtaraka, and he has his usual choice" {
+  expect answer("husband, mother, father's father, full brother, 2 maternal brother")
+    == "6: 3 1 1 1 -"
+  expect answer("husband, mother's mother, father's father, 2 full brother, 2 maternal sister")
+    == "12: 6 2 2 1 -"
+}
+
 test "cases that the sample leaves to the teacher" {
   family = each(
     "husband",
@@ -70,7 +77,7 @@ test "cases that the sample leaves to the teacher" {
     "husband, mother, father's father, mother's mother, full sister, brother's son",
     "wife, father's father, full sister, paternal sister",
     "father's father, full brother, paternal brother",
-    "husband, mother, father's father, full brother, 2 maternal brother",
+    "husband, mother, father's father, full brother, paternal brother, 2 maternal brother",
     "husband, mother, full brother, 2 maternal brother",
   )
   expect answer(family) == "referred"

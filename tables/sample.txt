@@ -109,5 +109,5 @@ A2 | blood heir | increased | always | radd
 # Cases for the teacher
 T1 | spouse                         | refer | husband and wife | nobody leaves both a husband and a wife
 T2 | full sibling                   | refer | father's father and paternal sibling | the schools differ on a grandfather with both kinds of sibling
-T3 | full brother                   | refer | husband and mother or grandmother and at least 2 maternal sibling and no descendant | the schools differ on al-mushtaraka
+T3 | full brother                   | refer | husband and mother or grandmother and at least 2 maternal sibling and no descendant or father's father | the schools differ on al-mushtaraka
 T4 | full sister, paternal sister   | refer | husband and mother and father's father and exactly 1 sibling and no descendant | the schools differ on al-akdariyya
