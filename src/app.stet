@@ -1,6 +1,7 @@
 // The invented family, and the step that the student is on. This knows nothing about the screen.
 import ./changes { Marked, has_changed, is_found_in }
 import ./lesson { Lesson, Step }
+import ./money { Value }
 import ./rules { Member, Relative, RuleTable }
 
 // How many of one kind of relative the family has.
@@ -16,6 +17,8 @@ pub type App {
   pages: List<List<Marked>>,
   pub readonly is_compared: Bool = false,  // The pages are marked with the last edit's changes.
   pub readonly notice: Text = "",          // What the last edit of the family did.
+  pub readonly is_value_refused: Bool = false,
+  pub draft: Text? = none,  // What's typed at the prompt for a value, while that's open.
   pub step: Step = :exclusions,
   pub is_reading_table: Bool = false,
   pub selected: Size = 0,  // A position in `tallies`.
@@ -33,7 +36,7 @@ pub fn App.new(take rule_table: RuleTable) -> App {
 pub fn App.add_selected(edit self) {
   tally = @tallies[@selected]
   if tally.is_full() {
-    @notice = "Can't add {tally.relative.name}: the table allows at most {tally.count}."
+    @announce("Can't add {tally.relative.name}: the table allows at most {tally.count}.")
     @write_pages(none)
     return
   }
@@ -51,17 +54,41 @@ pub fn App.remove_selected(edit self) {
 pub fn App.start_over(edit self) {
   for edit tally in @tallies { tally.count = 0 }
   @step = :exclusions
+  @lesson.value = none
   @rework("")
+}
+
+// Closes the prompt, and sets the value to what was typed. If nothing was, it clears the value.
+pub fn App.enter_draft(edit self) {
+  typed = @draft.take() else return
+  if typed.is_empty() {
+    @set_value(none)
+  } else if money.read_value(typed) is some(value) {
+    @set_value(value)
+  } else {
+    @is_value_refused = true
+  }
+}
+
+fn App.set_value(edit self, value: Value?) {
+  @lesson.value = value
+  @write_pages(none)
+  @announce("")
+}
+
+fn App.announce(edit self, notice: Str) {
+  @notice = notice
+  @is_value_refused = false
 }
 
 fn App.rework(edit self, notice: Str) {
   present = @tallies.filter(tally => tally.count > 0)
   family = present.map(tally => Member { name: tally.relative.name, count: tally.count })
-  previous = replace(edit @lesson, Lesson.new(@rule_table.rules, family))
+  previous = replace(edit @lesson, Lesson.new(@rule_table.rules, family, @lesson.value))
   @write_pages(
     if previous.family.is_empty() or @lesson.family.is_empty() { none } else { previous }
   )
-  @notice = notice
+  @announce(notice)
 }
 
 fn App.write_pages(edit self, previous: Lesson?) {

@@ -6,6 +6,7 @@ import ./entries { Entry, cite, list_in_words }
 import ./exact { Fraction, gcd, nat }
 import ./exclusions { Exclusion }
 import ./fraction_entries { explain_fractions }
+import ./money { Value }
 import ./parts { Portion, Split, total }
 import ./rules { Count, Member, Rule }
 import ./working { Solution, Working, work_out }
@@ -21,12 +22,16 @@ pub table Step | title: Str    | question: Str {
 
 pub fn Step.number(self) -> Int { Int(self) + 1 }
 
-pub type Lesson { pub readonly family: List<Member>, working: Working }
+pub type Lesson {
+  pub readonly family: List<Member>,
+  pub value: Value?,  // What the estate is worth, if the student has said.
+  working: Working,
+}
 
-pub fn Lesson.new(rules: [Rule], take family: List<Member>) -> Lesson {
+pub fn Lesson.new(rules: [Rule], take family: List<Member>, value: Value? = none) -> Lesson {
   claim result.family == old family and result.working == work_out(rules, old family)
 
-  Lesson { working: work_out(rules, family), family }
+  Lesson { working: work_out(rules, family), family, value }
 }
 
 // Returns the step at which the case goes to the teacher, if it does.

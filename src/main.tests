@@ -33,6 +33,25 @@ test "Ctrl-C isn't a success" {
   expect main() == 130
 }
 
+test "Ctrl-C works at the prompt, where q doesn't" {
+  run_as_written()
+  Stdin.after(1s, "eq")
+  Stdin.after(2s, "\x03")
+  expect main() == 130 and Terminal.mode is :normal
+}
+
+test "Ctrl-Z suspends the program, except at the prompt" {
+  run_as_written()
+  (opening, suspensions) = each(("+", 1), ("e", 0))
+  Stdin.after(1s, opening)
+  Stdin.after(2s, "\x1a")
+  Stdin.after(3s, "\x03")
+  expect main() == 130
+
+  // It leaves the alternate screen each time that it's suspended, and once more at the end.
+  expect Stdout.out.utf8_lossy().count("\x1b[?1049l") == suspensions + 1
+}
+
 test "the terminal is put back after SIGTERM" {
   run_as_written()  // If the signal were lost, the program would rightly keep running.
   Signals.after(1s, :term)

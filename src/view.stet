@@ -6,6 +6,7 @@ import ./app { App, Tally }
 import ./changes { Change, Marked }
 import ./entries { list_in_words, quote, with_count }
 import ./lesson { Step }
+import ./money { greatest_value, least_value }
 import ./rules { RuleTable }
 
 const bold = Style { bold: true }
@@ -13,7 +14,12 @@ const dim = Style { dim: true }
 const change_style = Style { color: :yellow, bold: true }
 const referral_style = Style { color: :red, bold: true }
 
-const key_help = "↑↓ relative  + add  - remove  ←→ step  PgDn more  t table  n new  q quit"
+// This just fits on a line of 80 columns.
+const key_help = "↑↓ choose  + add  - remove  ←→ step  PgDn more  e value  t table  n new  q quit"
+
+const value_refusal: Text =
+  "That isn't a value. Type digits, with an optional point and one or two "
+    + "decimals, from {least_value} to {greatest_value}."
 
 // This runs again after every key, so it changes the state only inside a handler.
 pub fn show(edit app: App) {
@@ -44,12 +50,26 @@ fn problem_screen(edit app: App) {
   ui.with_size((columns, rows) => ui.row(height: :fill, () => {
     family_panel(edit app, max_width: columns / 3)
     step_panel(app)
-    scroll_with_page_keys(app.step.name, rows / 2)
+    if app.draft is none { scroll_with_page_keys(app.step.name, rows / 2) }
   }))
 
   status_lines(app)
   ui.text(key_help, style: dim)
   handle_keys(edit app)
+  if app.draft is not none { value_prompt(edit app) }
+}
+
+// While a dialog is open, the shortcuts outside it get no keys.
+fn value_prompt(edit app: App) {
+  ui.dialog("prompt", "What is the estate's value?", () => {
+    if edit app.draft is some(draft) and ui.text_input("value", edit draft) { app.enter_draft() }
+    ui.text("Enter set (or clear, if empty)  Esc cancel", style: dim)
+    if ui.is_pressed(:escape) { app.draft = none }
+
+    // Unless they're taken here, these suspend the program and redraw the screen.
+    _ = ui.is_pressed(:char('z'), mods: :ctrl)
+    _ = ui.is_pressed(:char('l'), mods: :ctrl)
+  })
 }
 
 fn handle_keys(edit app: App) {
@@ -62,6 +82,7 @@ fn handle_keys(edit app: App) {
     if ui.is_pressed(:char(Char('0' + u8(step.number())))) { app.step = step }
   }
 
+  if ui.is_pressed(:char('e')) { app.draft = "" }
   if ui.is_pressed(:char('n')) { app.start_over() }
 }
 
@@ -158,6 +179,7 @@ fn indented(text: Str, style: Style) {
 
 fn status_lines(app: App) {
   ui.label("Family: {app.lesson.family.map(with_count).join(", ")}")
+  if app.lesson.value is some(value) { ui.text("Value of the estate: {value}") }
   var runs: List<Run> = [Run { text: app.notice }]
   changed = app.changed_steps().map(step => "{step.number()}")
   if not changed.is_empty() {
@@ -172,4 +194,5 @@ fn status_lines(app: App) {
   }
 
   ui.styled_text(runs)
+  if app.is_value_refused { ui.text(value_refusal, style: bold) }
 }

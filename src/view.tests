@@ -9,6 +9,8 @@ const left = "\x1b[D"
 const home = "\x1b[H"
 const page_up = "\x1b[5~"
 const page_down = "\x1b[6~"
+const escape = "\x1b"
+const backspace = "\x7f"
 
 fn render(edit session: ui.Session, edit app: App) -> Text {
   session.render((edit provider) => with ui.View = edit provider { show(edit app) }).text()
@@ -208,4 +210,74 @@ test "no keys break the screen, whatever its size" (choices: List<u8>, columns: 
   for choice in choices.first_items(40) { session.send_keys(keys[choice % keys.size]) }
   _ = render(edit session, edit app)
   expect app.lesson.family.sum(member => member.count) == app.tallies.sum(tally => tally.count)
+}
+
+const first_problem: Text = adding("wife, father, mother") + "e1200\r"
+
+test "the whole list of keys fits on the last line" {
+  expect screen_after(each("", first_problem)).lines().last()?.trim() == key_help
+}
+
+test "the value shows at every step, with or without a family" {
+  keys = "{each("", "+")}{each(1..=6)}e10.4\r{each(1..=6)}"
+  expect screen_after(keys).contains("Value of the estate: 10.40")
+}
+
+test "the prompt shows what's typed, and always opens empty" {
+  expect screen_after("e").contains("What is the estate's value?")
+  expect screen_after("e999999999999999.99").contains("999999999999999.99")
+  var app = App.new(sample), session = ui.Session.new((80, 24))
+  session.send_keys("e80{each("\r", "x\r", escape)}")
+  session.send_keys("e5\r")
+  expect render(edit session, edit app).contains("Value of the estate: 5.00")
+}
+
+test "text that isn't a value is refused, and changes nothing else" {
+  typed = each("0", "-5", "1.234", "1,200", ".5", "12.", "1000000000000000", "nq", " ")
+  var app = App.new(sample), session = ui.Session.new((80, 24))
+  session.send_keys("{first_problem}6e{typed}\r")
+  screen = render(edit session, edit app)
+  expect screen.words()
+    .list()
+    .join(" ")
+    .contains(
+      "digits, with an optional point and one or two decimals, from 0.01 to 999999999999999.99."
+    )
+  expect screen.contains("Value of the estate: 1200.00")
+  expect screen.contains("Family: wife, father, mother")
+  expect step_lines(screen) == step_lines(screen_after("{first_problem}6"))
+  expect app.draft is none and not session.has_quit()
+}
+
+test "a refusal keeps the marks, and its message goes at the next edit" {
+  keys = adding("wife, son") + "ex\r"
+  expect screen_after(keys).contains("6 Shares*")
+  expect not screen_after(keys + each("+", "-", "n", "e5\r", "e\r")).contains("isn't a value")
+}
+
+test "Backspace corrects, even a letter that isn't in ASCII" {
+  expect screen_after("e{backspace}80{each("9", "٩")}{backspace}\r") == screen_after("e80\r")
+}
+
+test "no key does its usual job at the prompt, and Esc leaves everything as it was" {
+  var app = App.new(sample), session = ui.Session.new((80, 16))
+  session.send_keys("e1200\r{adding("wife, daughter, son's daughter, mother")}2{page_down}")
+  before = render(edit session, edit app)
+  typed = each("80", "+", "=", "-", " ", "6", "e", "t", "n", "q", "\t")
+  moved = each("", up, down, left, right, home, page_up, page_down)
+  session.send_keys("e{typed}{moved}")
+  _ = render(edit session, edit app)
+  session.send_keys(escape)
+  expect render(edit session, edit app) == before and not session.has_quit()
+}
+
+test "the value stays as relatives come and go, until it's cleared" {
+  expect screen_after("e2400\r{each("+", "++", "+-", "+-+")}").contains("estate: 2400.00")
+  expect screen_after("e2400\r{each("e\r", "+6n")}") == screen_after("")
+}
+
+test "setting or clearing the value removes any marks" {
+  keys = each("", "e5\r") + adding("wife, full brother, son")
+  screen = screen_after("{keys}{each(1..=6)}e{each("", "5", "8")}\r")
+  expect ["*", "│+", "Was:", "No longer", "changed"].all(mark => not screen.contains(mark))
 }
