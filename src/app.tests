@@ -24,7 +24,7 @@ test "a case that's referred at step 4 still lists what steps 2 and 3 lost" {
 }
 
 // Works out the family that has so many of each of the sample's relatives.
-fn lesson_for(counts: [Int]) -> Lesson {
+fn lesson_for(counts: [Int], value: Value?) -> Lesson {
   var family = List<Member>()
   for at, count in counts {
     if count > 0 {
@@ -32,7 +32,7 @@ fn lesson_for(counts: [Int]) -> Lesson {
     }
   }
 
-  Lesson.new(sample.rules, family)
+  Lesson.new(sample.rules, family, value)
 }
 
 fn findings(worked: Lesson, step: Step) -> Set<Text> {
@@ -64,14 +64,16 @@ fn check_pages(app: App, before: Lesson, after: Lesson) {
 }
 
 test "after any edit, the marks show just how the family's working differs from the last one's" {
+  value = money.read_value(each("", "100"))
   var rng = random.new(3)
   for _ in 0..100 {
     // Editing only a few kinds of relative makes small families, and removals, common.
     kinds = List.filled_by(2 + rng.below(5), _ => rng.below(sample.relatives.size))
     var app = App.new(sample), counts = List.filled(sample.relatives.size, 0)
+    app.set_value(value)
     for _ in 0..15 {
       kind = kinds[rng.below(kinds.size)]
-      before = lesson_for(counts)
+      before = lesson_for(counts, value)
       app.selected = kind
       if counts[kind] > 0 and rng.below(2) == 0 {
         app.remove_selected()
@@ -81,7 +83,7 @@ test "after any edit, the marks show just how the family's working differs from 
         if sample.relatives[kind].limit != counts[kind] { counts[kind] += 1 }
       }
 
-      after = lesson_for(counts)
+      after = lesson_for(counts, value)
       is_first_or_last = before.family.is_empty() or after.family.is_empty()
       check_pages(app, if is_first_or_last { after } else { before }, after)
     }

@@ -6,7 +6,7 @@ import ./entries { Entry, cite, list_in_words }
 import ./exact { Fraction, gcd, nat }
 import ./exclusions { Exclusion }
 import ./fraction_entries { explain_fractions }
-import ./money { Value }
+import ./money { Money, Payment, Value }
 import ./parts { Portion, Split, total }
 import ./rules { Count, Member, Rule }
 import ./working { Solution, Working, work_out }
@@ -87,7 +87,10 @@ pub fn Lesson.entries(self, step: Step) -> List<Entry> {
     (_, :unadjusted(_, _)) => [not_reached(:adjustment)]
     (:adjustment, :solved(solution)) => explain_adjustment(solution, @family)
     (:whole_parts, :solved(solution)) => explain_enlargement(solution)
-    (:shares, :solved(solution)) => explain_division(solution.division, solution.base)
+    (:shares, :solved(solution)) => match @value {
+      none => explain_division(solution.division, solution.base)
+      some(value) => explain_payout(solution.division, solution.base, value)
+    }
   }
 }
 
@@ -252,10 +255,14 @@ fn explain_heads(portion: Portion) -> Entry {
 }
 
 fn explain_division(division: Division, base: Split) -> List<Entry> {
+  division.shares.map(share => explain_share(share, division.denominator, base))
+    + [add_up_parts(division)]
+}
+
+fn add_up_parts(division: Division) -> Entry {
   terms = division.shares.map(share => times(share.count, share.parts_each))
   finding = "{terms.join(" + ")} = {in_parts(division.denominator)}, the whole estate"
-  division.shares.map(share => explain_share(share, division.denominator, base))
-    + [Entry { subject: "Total", finding }]
+  Entry { subject: "Total", finding }
 }
 
 fn explain_share(share: Share, denominator: Nat, base: Split) -> Entry {
@@ -274,6 +281,45 @@ fn explain_share(share: Share, denominator: Nat, base: Split) -> Entry {
   Entry { subject: share.name, finding }
 }
 
+// Says all that `explain_division` does, with the money beside it.
+fn explain_payout(division: Division, base: Split, value: Value) -> List<Entry> {
+  payout = money.pay_out(division, value)
+  var written =
+    payout.payments.map(payment => explain_payment(payment, division.denominator, base, value))
+  var terms = payout.payments.map(payment => times(payment.share.count, payment.amount))
+  if payout.left_over != 0 {
+    written.push(explain_left_over(payout.left_over, value))
+    terms.push("{payout.left_over} left over")
+  }
+
+  var sum = add_up_parts(division)
+  sum.finding.add("; in money, {terms.join(" + ")} = {value}")
+  written + [sum]
+}
+
+fn explain_payment(payment: Payment, denominator: Nat, base: Split, value: Value) -> Entry {
+  Payment { share, amount, is_rounded } = payment
+  entry = explain_share(share, denominator, base)
+  if share.parts_each.is_zero() { return entry }
+  fraction = Fraction.new(share.parts_each, denominator)
+  Entry {
+    ..entry,
+    finding: "{entry.finding}; {if share.count == 1 { "gets" } else { "each gets" }} {amount}",
+    reasons: ["{value} × {fraction} {if is_rounded { "rounds down to" } else { "=" }} {amount}"],
+  }
+}
+
+fn explain_left_over(left_over: Money, value: Value) -> Entry {
+  Entry {
+    subject: "Left over",
+    finding: "{left_over}, for the teacher to decide",
+    reasons: [
+      "{value} − {value - left_over} = {left_over}",
+      "The smallest coin is 0.01, and no rule says who takes what rounding down leaves.",
+    ],
+  }
+}
+
 // A relative may hold both a fixed fraction and the remainder, so the remainder is labeled.
 fn holders(portion: Portion) -> Text {
   names = list_in_words(portion.award.takers.map(taker => taker.name))
@@ -284,7 +330,7 @@ fn in_parts(parts: Nat) -> Text {
   if parts == nat(1) { "1 part" } else { "{parts} parts" }
 }
 
-fn times(count: Count, n: Nat) -> Text {
+fn times<N: Shown>(count: Count, n: N) -> Text {
   if count == 1 { "{n}" } else { "{count} × {n}" }
 }
 

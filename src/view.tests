@@ -183,29 +183,53 @@ test "a long step scrolls" {
   expect screen_after(keys + page_down + page_up, (80, 16)) == screen_after(keys, (80, 16))
 }
 
-test "all of a choice's working can be read at 80 by 24, a page at a time" {
-  names = each(
-    "wife, father, mother",
-    "husband, mother, full sister, full sister, father's father",
-    "wife, daughter, mother, father's father, paternal brother, paternal sister",
-  )
-  keys = adding(names) + "2"
+// Pages through the step that the keys lead to, at 80 by 24, and expects to have read all of it.
+fn check_paging(keys: Str) {
   var app = App.new(sample), session = ui.Session.new((80, 24))
   session.send_keys(keys)
   var seen = step_lines(render(edit session, edit app))
   for _ in 0..5 {
     session.send_keys(page_down)
     page = step_lines(render(edit session, edit app))
-    overlap =
-      page.find_last_where(line => line == seen[seen.size - 1]) else panic("lines were skipped")
-    seen.extend(page[overlap + 1..])
+
+    // Two heirs may have the same arithmetic, so one line isn't enough to line the pages up.
+    var overlap = page.size
+    while seen.last_items(overlap) != page[..overlap] { overlap -= 1 }
+    expect overlap > 0
+    seen.extend(page[overlap..])
   }
 
-  expect seen.join(" ") == app.marked_entries(:fractions).flat_map(expected_lines).join(" ")
+  expect seen.join(" ") == app.marked_entries(app.step).flat_map(expected_lines).join(" ")
+}
+
+test "all of a choice's working can be read at 80 by 24, a page at a time" {
+  names = each(
+    "wife, father, mother",
+    "husband, mother, full sister, full sister, father's father",
+    "wife, daughter, mother, father's father, paternal brother, paternal sister",
+  )
+  check_paging(adding(names) + "2")
 }
 
 test "no keys break the screen, whatever its size" (choices: List<u8>, columns: u8, rows: u8) {
-  keys = [up, down, down, left, right, page_down, "+", "+", "+", "-", "n", "t"]
+  keys = [
+    up,
+    down,
+    down,
+    left,
+    right,
+    page_down,
+    "+",
+    "+",
+    "+",
+    "-",
+    "n",
+    "t",
+    "e",
+    "6",
+    "\r",
+    "e7\r",
+  ]
   var app = App.new(sample), session = ui.Session.new((columns % 100, rows % 30))
   for choice in choices.first_items(40) { session.send_keys(keys[choice % keys.size]) }
   _ = render(edit session, edit app)
@@ -280,4 +304,66 @@ test "setting or clearing the value removes any marks" {
   keys = each("", "e5\r") + adding("wife, full brother, son")
   screen = screen_after("{keys}{each(1..=6)}e{each("", "5", "8")}\r")
   expect ["*", "│+", "Was:", "No longer", "changed"].all(mark => not screen.contains(mark))
+}
+
+// Returns the step's text as one line, however it wraps.
+fn step_text(keys: Str) -> Text { step_lines(screen_after(keys)).join(" ") }
+
+test "step 6 gives each person's money beside their fraction" {
+  screen = screen_after("{first_problem}6")
+  expect not screen.contains("*")
+  expect step_lines(screen) == [
+    "wife: 1/4, or 1 part of 4; gets 300.00",
+    "1200.00 × 1/4 = 300.00",
+    "mother: 1/4, or 1 part of 4; gets 300.00",
+    "1200.00 × 1/4 = 300.00",
+    "father: 1/2, or 2 parts of 4; gets 600.00",
+    "1200.00 × 1/2 = 600.00",
+    "Total: 1 + 1 + 2 = 4 parts, the whole estate; in",
+    "money, 300.00 + 300.00 + 600.00 = 1200.00",
+  ]
+}
+
+test "the money follows the family, and marks no other step" {
+  keys = "e2400\r{adding("wife, daughter, son, son")}6"
+  expect step_text(keys).contains("300.00 + 2 × 840.00 + 420.00 = 2400.00")
+  expect step_text("{keys}-").contains("300.00 + 1400.00 + 700.00 = 2400.00")
+  expect step_text("{keys}-").contains(
+    "* son: 7/12, or 14 parts of 24; gets 1400.00 "
+      + "Was: 7/20, or 14 parts of 40, to each of 2; each gets 840.00"
+  )
+  expect screen_after("{keys}-").contains("Removed son. Steps 5 and 6 changed.")
+  expect screen_after("{keys}-n{adding("son")}6") == screen_after("{adding("son")}6")
+}
+
+test "the money follows the value as it's kept, changed and cleared" {
+  expect screen_after("{first_problem}6e80{escape}") == screen_after("{first_problem}6")
+  changed = "{first_problem}6e809{backspace}\r"
+  expect step_text(changed).contains("20.00 + 20.00 + 40.00 = 80.00")
+  expect step_lines(screen_after("{changed}e\r")) == [
+    "wife: 1/4, or 1 part of 4",
+    "mother: 1/4, or 1 part of 4",
+    "father: 1/2, or 2 parts of 4",
+    "Total: 1 + 1 + 2 = 4 parts, the whole estate",
+  ]
+}
+
+test "a referred case shows the value, and nobody's money" {
+  names = "husband, mother, full brother, maternal brother, maternal brother, father's father"
+  keys = "e600\r{adding(names)}"
+  expect step_text("{keys}1").contains("maternal brother: excluded by rule E5")
+  expect step_text("{keys}2{page_down.repeat(2)}").contains(
+    "Tie: the remainder and 1/6, so the first listed wins + father's father: the remainder wins"
+  )
+  expect step_text("{keys}6").contains("300.00 + 100.00 + 100.00 + 100.00 = 600.00")
+  expect step_text("{keys}6-") == "+ Not reached: the case went to the teacher at step 2"
+  expect screen_after("{keys}6-").contains("Value of the estate: 600.00")
+}
+
+test "all of the money can be read at 80 by 24, even for the greatest value" {
+  names = each(
+    "son, daughter",
+    "wife, wife, father's father, father's mother, mother's mother, son, son, daughter",
+  )
+  check_paging("e999999999999999.99\r{adding(names)}6{each("", "ex\r")}")
 }
