@@ -60,6 +60,9 @@ pub fn App.start_over(edit self) {
 
 // Closes the prompt, and sets the value to what was typed. If nothing was, it clears the value.
 pub fn App.enter_draft(edit self) {
+  // Entering a value never changes the family, or anyone's fraction or parts.
+  claim @tallies == old @tallies and @lesson.is_worked_like(old @lesson)
+
   typed = @draft.take() else return
   if typed.is_empty() {
     @set_value(none)

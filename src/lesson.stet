@@ -34,6 +34,11 @@ pub fn Lesson.new(rules: [Rule], take family: List<Member>, value: Value? = none
   Lesson { working: work_out(rules, family), family, value }
 }
 
+// Both have the same family, fractions and parts, whatever their values.
+pub spec fn Lesson.is_worked_like(self, other: Lesson) -> Bool {
+  @family == other.family and @working == other.working
+}
+
 // Returns the step at which the case goes to the teacher, if it does.
 pub fn Lesson.referred_at(self) -> Step? {
   if @family.is_empty() { return none }
@@ -283,6 +288,16 @@ fn explain_share(share: Share, denominator: Nat, base: Split) -> Entry {
 
 // Says all that `explain_division` does, with the money beside it.
 fn explain_payout(division: Division, base: Split, value: Value) -> List<Entry> {
+  // Each share keeps its fraction and its parts, word for word, and ends with its own amount.
+  claim every at, payment in money.pay_out(division, value).payments {
+    result.get(at) is some(entry)
+      and entry.subject == payment.share.name
+      and entry.finding.starts_with(
+        explain_share(payment.share, division.denominator, base).finding
+      )
+      and (payment.share.parts_each.is_zero() or entry.finding.ends_with(" {payment.amount}"))
+  }
+
   payout = money.pay_out(division, value)
   var written =
     payout.payments.map(payment => explain_payment(payment, division.denominator, base, value))
