@@ -82,10 +82,7 @@ proof fn shortfalls_add_up(payments: [Payment], denominator: Nat, value: Value) 
     other_shares = others.map(payment => payment.share)
     count = last.share.count
     shortfalls_add_up(others, denominator, value)
-    prove shares == other_shares + [last.share]
     prove handed_out(shares) == handed_out(other_shares) + count * last.share.parts_each.value()
-    prove coins_paid(payments) == coins_paid(others) + last.amount.units * count
-    prove shares.sum(share => share.count) == other_shares.sum(share => share.count) + count
     short = value.units * last.share.parts_each.value() - last.amount.units * denominator.value()
     prove 0 <= short * count <= count * (denominator.value() - 1)
   }

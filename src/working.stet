@@ -106,6 +106,8 @@ pub fn work_out(rules: [Rule], family: [Member]) -> Working {
 
   prove is_base_for(base, choice, rules, family)
   proof takers_are_in_family(base, rules, family, heirs)
+
+  // This is why someone who is excluded gets nothing.
   prove every portion in base.portions {
     every taker in portion.award.takers { not is_excluded(excluded, taker.name) }
   }
