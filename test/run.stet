@@ -72,4 +72,9 @@ fn main() {
   // This is how the numerator of (1/2) / (1/2 + 1/3 + … + 1/101) begins.
   play(large_table(), "+{down}".repeat(100) + "6", "heir 2: 140835157964019203872358294049")
   play(large_choice(), "+{down}".repeat(100) + "2", "elder, option 1: the remainder is")
+
+  // These amounts were worked out separately, with exact fractions.
+  with_greatest_value = "e999999999999999.99\r" + "+{down}".repeat(100) + "6"
+  play(large_table(), with_greatest_value, "119124808867969.36")
+  play(large_choice(), with_greatest_value, "5964052546475.15")
 }
