@@ -7,7 +7,7 @@ A full-screen terminal program for classroom problems in Islamic inheritance. Th
 3. **Base:** the common denominator.
 4. **Adjustment:** what happens to a total above or below one.
 5. **Whole parts:** enlarging the denominator until everyone's parts are whole.
-6. **Shares:** what each person gets.
+6. **Shares:** what each person gets, in money too if you've entered the estate's value.
 
 It has no rulings of its own. Where the table doesn't cover a case, it stops and says "Ask the teacher".
 
@@ -24,11 +24,29 @@ The sample table is there to be copied and changed. No scholar has checked it.
 | `+` `-` | Add or remove one |
 | ← →, Space, `1` to `6` | Move through the steps |
 | PgUp, PgDn | Scroll a long step |
+| `e` | Enter the estate's value |
 | `t` | Read the teacher's groups and rules |
-| `n` | Start a new family |
+| `n` | Start a new family, with no value |
 | `q` | Quit |
 
 When you add or remove a relative, each step that changed gets a `*`. Inside it, `+` marks a new finding, `*` one that changed, with what it was, and `-` one that no longer holds.
+
+## Shares in money
+
+Press `e` at any step, type the estate's value and press Enter. A value is digits, with an optional point and one or two decimals, from 0.01 to 999999999999999.99. Backspace corrects, Esc cancels, and Enter with nothing typed clears the value. It stays as you add and remove relatives, and setting or clearing it removes any marks.
+
+For a wife, a father and a mother, and `1200`, step 6 says:
+
+    wife: 1/4, or 1 part of 4; gets 300.00
+      1200.00 × 1/4 = 300.00
+    mother: 1/4, or 1 part of 4; gets 300.00
+      1200.00 × 1/4 = 300.00
+    father: 1/2, or 2 parts of 4; gets 600.00
+      1200.00 × 1/2 = 600.00
+    Total: 1 + 1 + 2 = 4 parts, the whole estate; in
+    money, 300.00 + 300.00 + 600.00 = 1200.00
+
+The smallest coin is 0.01. An amount that isn't a whole number of coins is rounded down, and says so. No rule says who takes what that leaves, so it's listed as left over, for the teacher to decide. For three sons and `100`, the total is `3 × 33.33 + 0.01 left over = 100.00`.
 
 ## Writing a table
 
@@ -81,7 +99,7 @@ The rest is what the plain fractions leave before any adjustment, or nothing if 
 
 A fraction of the rest or a choice counts as a relative's one fraction. Different rulings disagree even if their amounts match, and so do the same options in another order.
 
-The sample table gives the mother a third of the rest (F15), and a grandfather with siblings his choice (G4). It refers a grandfather with both full and paternal siblings, and al-akdariyya.
+The sample table gives the mother a third of the rest (F15), and a grandfather with siblings his choice (G4). It refers a grandfather with both full and paternal siblings, and al-akdariyya. It refers al-mushtaraka only if there's no father's father.
 
 ## What's proved
 
@@ -94,6 +112,7 @@ For any table that has been read, and any family:
 - **Exclusions.** Every exclusion carries a rule of the table that fits the family, and none is missed, even in a case that's referred. In a completed division, someone who is excluded gets nothing, and every other relative is listed. This supposes that no surplus rule names a relative. Refusing such a table is only tested.
 - **Adjustments.** Every adjustment carries a rule that fits the family, and is for a total on that side of one. Those whom it names keep their proportions to each other. Nobody gains by a reduction, loses by an increase, or has a fraction cut to nothing.
 - **Referrals.** A case is referred, with no shares, if there's no heir, a `refer` rule applies, two rules disagree, two kinds of heir have a choice, a choice lists a remainder that no rule gives that heir, an heir is given nothing by any rule, no rule adjusts a total that needs it, or the adjustment names only some who share a fraction or leaves them nothing. No other case is referred, and the reason that's recorded is true.
+- **Money.** For any value, a person's amount is their fraction of it, rounded down to a whole coin, so equal fractions get equal money. The amounts and what's left over add up to exactly the value. What's left over is never negative, and is less than a coin a person. A share that's written out with money keeps its fraction and parts word for word, and ends with its own amount, unless the share is nothing. Entering a value leaves the family, the fractions and the parts as they were.
 - **What a step says.** Each exclusion and adjustment is written out with its own rule's label, WHO and RULING. A referral is written at its step, and later steps say only that they weren't reached.
 - **Changes.** Comparing a step of two families marks it exactly when it has gained or lost a finding. From a referral on, lost findings are left out, and the step is marked exactly when it has gained one.
 
@@ -108,7 +127,8 @@ These are only tested:
 - That the base and the multiplier are the least that would do, and that the first of several rules is the one cited.
 - That the order of the rules doesn't affect the shares.
 - The sample table, and that a table with no fraction of the rest and no choice is worked as it was before those rulings existed.
-- The rest of the wording, including all of step 2's arithmetic, the other numbers and the rules that a referral quotes.
+- Reading a value, the prompt, and that step 6 uses the value that was entered. That with no value, the working is as it was before.
+- The rest of the wording, including all of step 2's arithmetic, the money's arithmetic and total line, the other numbers and the rules that a referral quotes.
 - That the keys build the family, that each edit is compared with the family before it, and that the screen draws every finding, mark and reason.
 
 Shares and referrals are compared with textbook problems, and with a separate model on 20,000 random tables, which reach every kind of referral. The marks and the screen are checked on random families.
