@@ -103,32 +103,32 @@ The sample table gives the mother a third of the rest (F15), and a grandfather w
 
 ## What's proved
 
-For any table that has been read, and any family:
+These hold for any table that has been read, and any family. The proofs cover the numbers that are worked out. That the screen shows those same numbers is only tested.
 
-- **The whole estate.** A completed division adds up to exactly the whole estate, and its denominator is large enough for everyone to have whole parts. No step of the working divides with something left over.
+- **The whole estate.** A completed division adds up to exactly the whole estate, and its denominator is large enough for everyone to have whole parts. Fractions and parts are never rounded.
 - **Fractions and the remainder.** Each rule that fits the family and gives an heir something is followed, and rules that come to the same thing count once. A fraction, of the estate or of the rest, is exactly what its rule gives, unless an adjustment names those who hold it. The remainder is what the fractions leave.
 - **Choices.** Each listed option is valued as above, and the first of the greatest wins. Before any adjustment, the heir gets just what it's worth, and nothing by another listed option. A remainder that loses is shared by its rule's other heirs.
-- **Each person's parts.** Otherwise, a fraction or the remainder is shared among all of the heirs whom its rule names. It's always shared by that rule's weights. Each person gets exactly that, and enlarging the denominator doesn't change it.
-- **Exclusions.** Every exclusion carries a rule of the table that fits the family, and none is missed, even in a case that's referred. In a completed division, someone who is excluded gets nothing, and every other relative is listed. This supposes that no surplus rule names a relative. Refusing such a table is only tested.
-- **Adjustments.** Every adjustment carries a rule that fits the family, and is for a total on that side of one. Those whom it names keep their proportions to each other. Nobody gains by a reduction, loses by an increase, or has a fraction cut to nothing.
-- **Referrals.** A case is referred, with no shares, if there's no heir, a `refer` rule applies, two rules disagree, two kinds of heir have a choice, a choice lists a remainder that no rule gives that heir, an heir is given nothing by any rule, no rule adjusts a total that needs it, or the adjustment names only some who share a fraction or leaves them nothing. No other case is referred, and the reason that's recorded is true.
-- **Money.** For any value, a person's amount is their fraction of it, rounded down to a whole coin, so equal fractions get equal money. The amounts and what's left over add up to exactly the value. What's left over is never negative, and is less than a coin a person. A share that's written out with money keeps its fraction and parts word for word, and ends with its own amount, unless the share is nothing. Entering a value leaves the family, the fractions and the parts as they were.
-- **What a step says.** Each exclusion and adjustment is written out with its own rule's label, WHO and RULING. A referral is written at its step, and later steps say only that they weren't reached.
-- **Changes.** Comparing a step of two families marks it exactly when it has gained or lost a finding. From a referral on, lost findings are left out, and the step is marked exactly when it has gained one.
+- **Each person's parts.** A fraction or the remainder is shared by its rule's weights, among all of the heirs whom that rule names, except an heir who chose a fraction in place of the remainder. Enlarging the denominator doesn't change what anyone gets.
+- **Exclusions.** Every exclusion comes from a rule of the table that fits the family, and none is missed, even in a case that's referred. In a completed division, someone who is excluded gets nothing, and every other relative is listed. This supposes that no surplus rule names a relative. Refusing such a table is only tested.
+- **Adjustments.** Every adjustment comes from a rule that fits the family. Only a total above one is reduced, and only a total below one is increased or has a surplus. Those whom the rule names keep their proportions to each other. Nobody gains by a reduction, loses by an increase, or has a fraction cut to nothing.
+- **Referrals.** A case is referred, with no shares, if there's no heir, a `refer` rule applies, two rules disagree, two kinds of heir have a choice, a choice lists a remainder that no rule gives that heir, an heir is given nothing by any rule, no rule adjusts a total that needs it, or the adjustment names only some who share a fraction or leaves them nothing. No other case is referred, and the reason that's found is true.
+- **Money.** For any value, a person's amount is their fraction of it, rounded down to a whole coin, so equal fractions get equal money. The amounts and what's left over add up to exactly the value. What's left over is never negative, and is less than a coin a person. Entering a value leaves the family, the fractions and the parts as they were.
+- **What a step says.** Each exclusion and adjustment is written out with its own rule's label, WHO and RULING. A referral is written at its step, and later steps say only that they weren't reached. When money is added to a share's line, it's that share's own amount, and the rest of the line stays the same.
+- **Changes.** When two families are compared, a step is marked exactly when it has gained or lost a finding. From the step of a referral onward, only a gained finding counts.
 
 ### Where the proofs stop
 
-They cover every working that finishes. That none ends in a panic is only tested. Putting a fraction in its lowest terms, to read, work out or show it, is checked on every call, and would panic rather than round.
+They say that an answer is right if one is given. That the working never stops with an internal error is only tested. Putting a fraction in its lowest terms is checked on every call, and would stop with an error rather than round.
 
-These are only tested:
+These are only tested too:
 
 - Reading a table, including that `2/4` and `1/2` are the same ruling.
-- The short tests that the claims share with the code, such as whether a rule names someone, whether an adjustment passes over a fraction that came to nothing, and whether two findings are the same.
+- The small checks that the proofs share with the code, such as whether a rule names someone, whether an adjustment passes over a fraction that came to nothing, and whether two findings are the same.
 - That the base and the multiplier are the least that would do, and that the first of several rules is the one cited.
 - That the order of the rules doesn't affect the shares.
 - The sample table, and that a table with no fraction of the rest and no choice is worked as it was before those rulings existed.
 - Reading a value, the prompt, and that step 6 uses the value that was entered. That with no value, the working is as it was before.
-- The rest of the wording, including all of step 2's arithmetic, the money's arithmetic and total line, the other numbers and the rules that a referral quotes.
+- What the steps say, beyond "What a step says" above. That includes all of the written arithmetic, the reason given for a referral, and the fractions, parts, left-over coins and total that step 6 writes.
 - That the keys build the family, that each edit is compared with the family before it, and that the screen draws every finding, mark and reason.
 
 Shares and referrals are compared with textbook problems, and with a separate model on 20,000 random tables, which reach every kind of referral. The marks and the screen are checked on random families.
