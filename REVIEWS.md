@@ -37,3 +37,18 @@ The first review's three questions have since been settled as built. These are n
 - **A table that's cut short between rules is used without a warning.** Without its last section, the sample gives a husband, a wife and a son 1/4, 1/8 and 5/8, where the whole table refers them. The format has no closing line that could show the loss.
 - **A vertical tab or a form feed doesn't end a line,** as NOTES.md's list of endings implies. So after a comment that ends in one, the next rule is dropped without a warning. With `# note`, a vertical tab and `T | wife | refer | always`, a wife was given her share. Text that's copied from a word processor can have them.
 - **An Enter that arrives as a line feed doesn't close the prompt.** That's how tmux sent the keypad's Enter. Nothing is lost, and the main Enter key works.
+
+## 2027-01-08: third review, where the second didn't look
+**I found no bug.** I read the spec, the last two tickets and the code, and didn't repeat the second review's checks of the arithmetic. All of this was in the built program:
+
+- **Paging.** All six steps of 60 random families with a value, in windows from 50 by 16 to 132 by 43, gave the same text as a window that needs no scrolling. I also edited the family while scrolled down, used the wheel, and resized with the prompt open.
+- **Keys.** 100 random runs of about 70 keys, with Tab, pastes, focus events and the table screen among them, ended on the same screen in a burst as one by one. The family's line, the step and the value agreed with a model. A session of 5,000 edits stayed under 6 MB.
+- **The table screen.** It quotes all 57 of the sample's rules as they're written, and a source of 1,500 words can be read to its end.
+- **Typing mistakes.** Of 8,562 copies of the sample with one character dropped or doubled, all but 94 were refused. Those had only a different number, or no space after a comma.
+- **Other tables:** 20,000 rules, with no delay; names in Bengali, Malayalam, Persian and vowelled Arabic; and heirs named like the working's own lines, such as `Total`, `The rest` and `Left over`.
+- **The process.** Ctrl-Z and `fg` kept the family, four signals each put the terminal back, and closing the terminal ended the program. I also tried a table from a pipe, and redirected input and output.
+
+### For the owner to decide
+- **A joiner at the end of a name is dropped, which can change its last letter.** NOTES.md keeps one only inside a word, but Malayalam's older encoding ends words with it. "Son", written `മകന്` and then U+200D, is shown without the joiner, and so reads "to the son". The shares were right.
+- **A rule that's commented out with `//` still applies.** Only `#` starts a comment, and a label can be any text. With the sample's `# A3` changed to `// A3`, a lone wife's surplus goes to the public treasury "by rule // A3", where the sample refers her.
+- **A table that's cut short inside a rule can widen that rule.** This adds to the second review's question on cut tables. With the sample cut just before E2's `and no son's son`, two daughters exclude a son's daughter even beside a son's son. The shortened rule is quoted, but there's no warning.
