@@ -1,6 +1,6 @@
 // A Session runs the view with no terminal.
 import random
-import ./classroom { read_table, sample }
+import ./classroom { read_table, sample, sample_text }
 
 const up = "\x1b[A"
 const down = "\x1b[B"
@@ -16,8 +16,8 @@ fn render(edit session: ui.Session, edit app: App) -> Text {
   session.render((edit provider) => with ui.View = edit provider { show(edit app) }).text()
 }
 
-fn screen_after(keys: Str, size: (Int, Int) = (80, 24)) -> Text {
-  var app = App.new(sample), session = ui.Session.new(size)
+fn screen_after(keys: Str, size: (Int, Int) = (80, 24), rule_table: RuleTable = sample) -> Text {
+  var app = App.new(rule_table), session = ui.Session.new(size)
   session.send_keys(keys)
   render(edit session, edit app)
 }
@@ -307,7 +307,9 @@ test "setting or clearing the value removes any marks" {
 }
 
 // Returns the step's text as one line, however it wraps.
-fn step_text(keys: Str) -> Text { step_lines(screen_after(keys)).join(" ") }
+fn step_text(keys: Str, rule_table: RuleTable = sample) -> Text {
+  step_lines(screen_after(keys, rule_table: rule_table)).join(" ")
+}
 
 test "step 6 gives each person's money beside their fraction" {
   screen = screen_after("{first_problem}6")
@@ -366,4 +368,20 @@ test "all of the money can be read at 80 by 24, even for the greatest value" {
     "wife, wife, father's father, father's mother, mother's mother, son, son, daughter",
   )
   check_paging("e999999999999999.99\r{adding(names)}6{each("", "ex\r")}")
+}
+
+test "a rule after a comment that ends in a vertical tab or a form feed applies" {
+  ending = each("\u{b}", "\u{c}")
+  rule_table = read_table(sample_text.replace("(hajb)\n", "(hajb){ending}"))
+  family = adding("son, son's daughter")
+  expect step_text("{family}1", rule_table).contains("son's daughter: excluded by rule E1 ")
+  expect step_text("{family}6", rule_table).starts_with("son: 1, or 1 part of 1 ")
+}
+
+test "a form feed may separate two rules" {
+  rule_table = read_table(sample_text.replace("\nE2 ", "\u{c}E2 "))
+  family = adding("daughter, daughter, son's daughter")
+  expect step_text("{family}1", rule_table).contains("son's daughter: excluded by rule E2 ")
+  expect step_text("{family}6", rule_table)
+    .starts_with("daughter: 1/2, or 1 part of 2, to each of 2")
 }
