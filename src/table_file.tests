@@ -1,4 +1,5 @@
 import random
+import extra/ucd/breaks
 import ./classroom { sample, sample_text }
 import ./exact { nat }
 
@@ -221,8 +222,28 @@ test "a name means the same wherever the relatives and the rules are written" {
   }
 }
 
+// Returns every character that has a property of Unicode's, such as White_Space.
+fn chars_with(property: Str) -> List<Char> {
+  ranges = unicode.property_ranges(property) else panic("no {property}")
+  var chars = List<Char>()
+  for range in ranges.chunks(2) {
+    for code in range[0]..=range[1] { chars.push(Char.of(u32(code)) else panic("a surrogate")) }
+  }
+
+  chars
+}
+
+// These come from Unicode's own rules, since a list of ours could share a gap with the reader's.
+fn line_breaks() -> List<Char> {
+  chars_with("White_Space").filter(c => {
+    breaks.line_segments("a{c}b").map(segment => segment.break_kind) == [:mandatory, :mandatory]
+  })
+}
+
+expect line_breaks().size == 7
+
 test "a table and its line numbers are the same with any mix of line endings" {
-  endings = ["\n", "\r\n", "\r", "\u{85}", "\u{2028}", "\u{2029}"]
+  endings: List<Text> = line_breaks().map(c => "{c}") + ["\r\n"]
   lines = sample_text.lines()
   var rng = random.new(7)
   for _ in 0..20 {
@@ -230,6 +251,22 @@ test "a table and its line numbers are the same with any mix of line endings" {
     text = lines.map(line => "{line} {endings[rng.below(endings.size)]}").join("")
     expect parse(text) == sample
     expect mistakes_in("{text}title") == ["line {lines.size + 1}: write title | TEXT"]
+  }
+}
+
+fn outcome(text: Str) -> (RuleTable?, List<Text>) {
+  read = parse(text) catch e { return (none, e.mistakes) }
+  (read, [])
+}
+
+test "every line break does what LF does, wherever it stands" {
+  rows = "# E1 | wife | excluded | son\nF1 | wife | 1/8 | son | page 7\ntitle | Our table"
+  for ending in line_breaks() {
+    for at in 0..=rows.size {
+      (before, after) = ("{declarations}\n{rows[..at]}", rows[at..])
+      if ending == '\r' and after.starts_with("\n") { continue }  // CR LF is one ending.
+      expect outcome("{before}{ending}{after}") == outcome("{before}\n{after}")
+    }
   }
 }
 
