@@ -18,6 +18,7 @@
 12. With no value entered, a table's working is the same as before values existed.
 13. My money is my fraction of the value: never more, and less only by a part of one coin. Someone with the same fraction gets the same money.
 14. No coin is made up or lost. The amounts, and anything that's shown as left over, add up to exactly the value.
+15. Every rule that the teacher wrote on a line of its own is read, however the lines end.
 
 ## Other rules
 - If several rules come to the same thing for a family, it's given once, and the first is cited.
@@ -38,5 +39,5 @@
 - From the step at which a case is referred, the last family's lost findings aren't listed, so that they can't be taken for a ruling.
 - Names and labels are matched whatever their case. The taker of a surplus is shown as the table first spells them. The format's own words are English, in lower case, and those used in conditions can't be part of a name. A group can name any relative, but only the groups above it. `everyone` is every relative in the table, wherever they're declared.
 - A surplus rule's WHO is one taker, even if it reads like a list. It's refused if it has a weight, or if a relative or a group stands alone between its commas, `and`s or `or`s. So `husband or wife` is refused, and `son of the road` isn't.
-- A table's line ends at LF, CR, CR LF, or Unicode's next-line, line or paragraph separator. Invisible characters, such as direction marks, are dropped, except for a joiner inside a word that isn't in ASCII.
+- A table's line ends at LF, CR, CR LF, a vertical tab, a form feed, or Unicode's next-line, line or paragraph separator. Invisible characters, such as direction marks, are dropped, except for a joiner inside a word that isn't in ASCII.
 - The program exits with 2 if the table can't be read or has mistakes, 1 if there's no terminal, and 130 after Ctrl-C. It saves nothing.

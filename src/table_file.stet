@@ -71,7 +71,10 @@ fn split_rows(text: Str) -> List<Row> {
 // `Str.lines` knows only LF and CR LF. After any other ending, a comment would hide the next rule.
 fn split_lines(text: Str) -> List<Str> {
   text.lines().flat_map(
-    line => unicode.split_where(line, c => c is '\r' | '\u{85}' | '\u{2028}' | '\u{2029}')
+    line => unicode.split_where(
+      line,
+      c => c is '\u{b}' | '\u{c}' | '\r' | '\u{85}' | '\u{2028}' | '\u{2029}',
+    )
   )
 }
 
