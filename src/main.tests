@@ -73,6 +73,14 @@ test "a table with mistakes is refused, and each is listed" {
   ]
 }
 
+test "a table with a rule that's switched off by // is refused" {
+  start = each("// A3", "//A3", "  // A3", "\u{200f}// A3")
+  Fs.files["table.txt"] = sample_text.replace("# A3", start).into_bytes()
+  Terminal.attached = false  // If the table were accepted, the program would wait for keys.
+  expect main() == 2 and Stdout.out.is_empty()
+  expect Log.lines == ["shares: line 107: a comment starts with #, not with //"]
+}
+
 test "it says so if the table is missing" {
   Env.arguments = ["other.txt"]
   expect main() == 2 and Log.lines.any(line => line.contains("no such file"))

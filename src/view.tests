@@ -385,3 +385,11 @@ test "a form feed may separate two rules" {
   expect step_text("{family}6", rule_table)
     .starts_with("daughter: 1/2, or 1 part of 2, to each of 2")
 }
+
+test "a label or a source may have slashes in it" {
+  text = sample_text.replace("\nE1 ", "\n4/11 ").replace("| radd", "| book 2 // page 7")
+  rule_table = read_table(text)
+  expect step_text("{adding("son, son's daughter")}1", rule_table)
+    .contains("son's daughter: excluded by rule 4/11 ")
+  expect step_text("{adding("daughter")}4", rule_table).contains("(book 2 // page 7)")
+}
