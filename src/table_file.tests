@@ -270,6 +270,27 @@ test "every line break does what LF does, wherever it stands" {
   }
 }
 
+test "no line that visibly starts with # or // is used, and each that starts with // is listed" {
+  invisible = chars_with("Default_Ignorable_Code_Point")
+  spaces = chars_with("White_Space").filter(c => not line_breaks().has(c))
+  indents: List<Text> =
+    (invisible + spaces).map(c => "{c}") + invisible.map(c => "{c}\u{200d} ") + [""]
+  row = each("", " a note", "A | wife | 1/2 | son", " | son | refer | always", " relative | aunt")
+
+  comments = indents.map(indent => "{indent}#{row}\n")
+  expect parse(comments.join("") + declarations) == parse(declarations)
+
+  slashed = indents.map(indent => "{indent}//{row}\n") + invisible.map(c => "/{c}/{row}\n")
+  expect mistakes_in(slashed.join("") + declarations)
+    == List.filled_by(slashed.size, at => "line {at + 1}: a comment starts with #, not with //")
+}
+
+test "any other sign is part of a label, and the rule applies" {
+  label = each("-- A3", "; A3", "/ A3", "/ / A3", "/* A3", "A3 //", "A//3")
+  expect read_rule("{label} | wife | 1/2 | son | // page 7")
+    == Rule { ..read_rule("A3 | wife | 1/2 | son | // page 7"), id: label }
+}
+
 test "a table is the same with invisible marks anywhere in it" {
   marks = ['\u{ad}', '\u{61c}', '\u{200b}', '\u{200c}', '\u{200f}', '\u{202b}', '\u{feff}']
   var rng = random.new(8)
