@@ -19,6 +19,7 @@
 13. My money is my fraction of the value: never more, and less only by a part of one coin. Someone with the same fraction gets the same money.
 14. No coin is made up or lost. The amounts, and anything that's shown as left over, add up to exactly the value.
 15. Every rule that the teacher wrote on a line of its own is read, however the lines end.
+16. A line that starts with `#` or `//` never gives a ruling.
 
 ## Other rules
 - If several rules come to the same thing for a family, it's given once, and the first is cited.

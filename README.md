@@ -50,7 +50,9 @@ The smallest coin is 0.01. An amount that isn't a whole number of coins is round
 
 ## Writing a table
 
-A table is a text file in UTF-8, with `|` between its cells. A line that starts with `#` is a comment, so a rule that's labeled `#7` is dropped without a warning. Names can be in any language.
+A table is a text file in UTF-8, with `|` between its cells. Names can be in any language.
+
+A line that starts with `#` is a comment, so a rule that's labeled `#7` is dropped without a warning. A line that starts with `//` is a mistake, and the table is refused. Any other sign, such as `--` or `;`, becomes part of the rule's label, and the rule still applies.
 
     title | Our first table
 

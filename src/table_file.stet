@@ -109,6 +109,9 @@ fn Row.reading_order(self) -> Int {
 
 fn Reader.read_row(edit self, row: Row) {
   match row.cells {
+    [first, ..] if first.starts_with("//") => fail Mistake {
+      message: "a comment starts with #, not with //",
+    }
     ["title", title] => {
       if @title is not none { fail Mistake { message: "the table already has a title" } }
       @title = title
