@@ -393,3 +393,22 @@ test "a label or a source may have slashes in it" {
     .contains("son's daughter: excluded by rule 4/11 ")
   expect step_text("{adding("daughter")}4", rule_table).contains("(book 2 // page 7)")
 }
+
+test "a Malayalam name is shown with the joiner at its end" {
+  name = "മകന്\u{200d}"
+  rule_table = read_table(
+    "relative | {name}\nrelative | daughter\nR1 | {name} x2, daughter | remainder | always"
+  )
+  keys = "+{down}+"
+  screen = screen_after("{keys}6", rule_table: rule_table)
+  expect screen.contains("1 {name} ") and screen.contains("Family: {name}, daughter")
+  expect screen.contains("{name}: 2/3") and screen.contains("daughter: 1/3")
+  expect step_text("{keys}2", rule_table).contains("{name} and daughter: the remainder")
+  expect screen_after("t", rule_table: rule_table).contains("Rule R1: {name} x2, daughter")
+}
+
+test "a joiner at the end of a name in ASCII is dropped" {
+  rule_table = read_table("relative | son\u{200d}\nR1 | son | remainder | always")
+  screen = screen_after("+6", rule_table: rule_table)
+  expect screen.contains("son: 1, or 1 part of 1") and not screen.contains("\u{200d}")
+}
