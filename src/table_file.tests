@@ -292,7 +292,9 @@ test "any other sign is part of a label, and the rule applies" {
 }
 
 test "a table is the same with invisible marks anywhere in it" {
-  marks = ['\u{ad}', '\u{61c}', '\u{200b}', '\u{200c}', '\u{200f}', '\u{202b}', '\u{feff}']
+  marks = [
+    '\u{ad}', '\u{61c}', '\u{200b}', '\u{200c}', '\u{200d}', '\u{200f}', '\u{202b}', '\u{feff}',
+  ]
   var rng = random.new(8)
   for _ in 0..20 {
     var text = ""
@@ -308,4 +310,65 @@ test "a table is the same with invisible marks anywhere in it" {
 test "a joiner is kept inside a Persian word, and not at its ends" {
   name = "نوه\u{200c}ها"
   expect parse("relative | \u{200c}{name}\u{200c}").relatives == [Relative { name }]
+}
+
+fn visible_chars_with(property: Str) -> List<Char> {
+  chars_with(property).filter(c => not unicode.is_default_ignorable(c))
+}
+
+// Draws words in any script but ASCII's, whose letters have up to three marks each.
+fn random_words(count: Size) -> List<Text> {
+  letters = visible_chars_with("Letter").filter(c => Int(c) > 0x7f)
+  marks = visible_chars_with("Mark")
+  var rng = random.new(10)
+  List.filled_by(count, _ => {
+    var word = ""
+    for _ in 0..=rng.below(3) {
+      word.push_char(letters[rng.below(letters.size)])
+      for _ in 0..rng.below(4) { word.push_char(marks[rng.below(marks.size)]) }
+    }
+
+    word
+  })
+}
+
+test "a word keeps the joiner at its end, in a name, a label, a source or the title" {
+  after = each("", " b", "\u{a0}b", "-b", ")", "۔")
+  unseen = each("", "\u{200f}", "\u{200d}")
+  for word in random_words(100) {
+    typed = "{word}\u{200d}{unseen}{after}"
+    read = parse("title|{typed}\nrelative | {typed}\n{typed}|{typed}, {typed} x1|1|{typed}|{typed}")
+    rule = read.rules[0]
+    for shown in [read.title, read.relatives[0].name, rule.id, rule.wording.source] {
+      expect shown == "{word}\u{200d}{after.replace("\u{a0}", " ")}"
+    }
+  }
+}
+
+test "a name or a label with a joiner at its end differs from the one without" {
+  for plain in random_words(100) {
+    joined = "{plain}\u{200d}"
+    rows =
+      "{plain} | {plain} | 1/2 | always\n{joined} | {joined} | 1/2 | always\nrelative | {joined}"
+    expect mistakes_in(rows) == ["line 1: there's no relative or group \"{plain}\""]
+    expect parse("{rows}\nrelative | {plain}").rules.flat_map(rule => rule.named)
+      == [Named { name: plain }, Named { name: joined }]
+  }
+}
+
+test "a joiner is dropped where it neither joins nor ends a word outside ASCII" {
+  (typed, shown) = each(
+    ("\u{200d}ന", "ന"),
+    ("ന \u{200d}", "ന"),
+    ("ന)\u{200d}", "ന)"),
+    ("ന൧\u{200d}", "ന൧"),
+    ("നa\u{200d}", "നa"),
+    ("e\u{301}\u{200d}", "e\u{301}"),
+    ("ന \u{301}\u{200d}", "ന \u{301}"),
+    ("ന\u{200f}\u{200d}", "ന"),
+    ("ന\u{200d}a", "നa"),
+    ("ന\u{200d}1", "ന1"),
+    ("ന\u{200d}\u{200f}ന", "നന"),
+  )
+  expect parse("title | {typed}\n{declarations}").title == shown
 }
