@@ -40,5 +40,6 @@
 - From the step at which a case is referred, the last family's lost findings aren't listed, so that they can't be taken for a ruling.
 - Names and labels are matched whatever their case. The taker of a surplus is shown as the table first spells them. The format's own words are English, in lower case, and those used in conditions can't be part of a name. A group can name any relative, but only the groups above it. `everyone` is every relative in the table, wherever they're declared.
 - A surplus rule's WHO is one taker, even if it reads like a list. It's refused if it has a weight, or if a relative or a group stands alone between its commas, `and`s or `or`s. So `husband or wife` is refused, and `son of the road` isn't.
-- A table's line ends at LF, CR, CR LF, a vertical tab, a form feed, or Unicode's next-line, line or paragraph separator. Invisible characters, such as direction marks, are dropped, except for a joiner inside a word that isn't in ASCII.
+- A table's line ends at LF, CR, CR LF, a vertical tab, a form feed, or Unicode's next-line, line or paragraph separator.
+- Invisible characters, such as direction marks, are dropped, except for a joiner inside a word that isn't in ASCII. U+200D is kept at the end of a word too, straight after a letter outside ASCII or that letter's visible marks. A word hasn't ended if the next visible character is a letter, a mark or a digit. A joiner that's kept is part of the spelling, so a name or a label with it differs from one without it.
 - The program exits with 2 if the table can't be read or has mistakes, 1 if there's no terminal, and 130 after Ctrl-C. It saves nothing.

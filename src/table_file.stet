@@ -79,17 +79,37 @@ fn split_lines(text: Str) -> List<Str> {
 }
 
 // A table means what the teacher sees, so marks such as those for the direction of text are
-// dropped. A joiner stays where it can shape a word, as it does in Persian.
+// dropped. A joiner stays where it can shape a word.
 fn without_invisible_marks(line: Str) -> Text {
   chars = line.char_list()
   var visible = ""
   for at, c in chars {
-    shapes_word =
-      c is '\u{200c}' | '\u{200d}' and can_join(chars.get(at - 1)) and can_join(chars.get(at + 1))
-    if shapes_word or not unicode.is_default_ignorable(c) { visible.push_char(c) }
+    if not unicode.is_default_ignorable(c) or shapes_word(chars[..at], c, chars[at + 1..]) {
+      visible.push_char(c)
+    }
   }
 
   visible
+}
+
+// Persian has joiners inside words, and Malayalam's older encoding ends words with U+200D.
+fn shapes_word(before: [Char], c: Char, after: [Char]) -> Bool {
+  if not (c is '\u{200c}' | '\u{200d}' and can_join(before.last())) { return false }
+  can_join(after.first()) or (c == '\u{200d}' and is_end_of_non_ascii_word(before, after))
+}
+
+// A word's last letter may have marks after it, and an invisible character doesn't end a word.
+fn is_end_of_non_ascii_word(before: [Char], after: [Char]) -> Bool {
+  next = after.first_where(c => not unicode.is_default_ignorable(c)) else ' '
+  if unicode.is_letter(next) or unicode.is_digit(next) or is_combining_mark(next) { return false }
+  before.last_where(c => not (is_combining_mark(c) or unicode.is_default_ignorable(c)))
+      is some(last)
+    and unicode.is_letter(last)
+    and Int(last) > 0x7f
+}
+
+fn is_combining_mark(c: Char) -> Bool {
+  unicode.category(c) is :nonspacing_mark | :spacing_mark | :enclosing_mark
 }
 
 fn can_join(neighbor: Char?) -> Bool {
