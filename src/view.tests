@@ -412,3 +412,17 @@ test "a joiner at the end of a name in ASCII is dropped" {
   screen = screen_after("+6", rule_table: rule_table)
   expect screen.contains("son: 1, or 1 part of 1") and not screen.contains("\u{200d}")
 }
+
+test "a line feed sets, refuses or clears the value" {
+  set = "{adding("son, son, son")}6e100\n"
+  expect not screen_after(set).contains("What is the estate's value?")
+  expect step_text(set).ends_with("3 × 33.33 + 0.01 left over = 100.00")
+
+  refused = "{set}e1.234\n"
+  expect screen_after(refused).contains("That isn't a value.")
+  expect screen_after(refused).contains("Value of the estate: 100.00")
+
+  changed = "{refused}e60\r\n"
+  expect screen_after(changed).contains("Value of the estate: 60.00")
+  expect not screen_after("{changed}e\n").contains("Value of the estate")
+}
