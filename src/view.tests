@@ -426,3 +426,22 @@ test "a line feed sets, refuses or clears the value" {
   expect screen_after(changed).contains("Value of the estate: 60.00")
   expect not screen_after("{changed}e\n").contains("Value of the estate")
 }
+
+fn pasting(text: Str) -> Text { "\x1b[200~{text}\x1b[201~" }
+
+test "at the prompt, a line feed does whatever Enter does" {
+  before = each("", "e5\r+{down}+", "ex\r")
+  typed = each("", "80", "0", "8{backspace}", pasting("7\n"))
+  keys = "{before}e{typed}{each("", left, down, "\t")}"
+  expect screen_after("{keys}\n") == screen_after("{keys}\r")
+}
+
+test "outside the prompt, a line feed does nothing" {
+  keys = adding("wife, son") + each("", "t", "e5\r", "ex\r")
+  expect screen_after("{keys}\n") == screen_after(keys)
+}
+
+test "a line feed in pasted text doesn't close the prompt" {
+  expect screen_after("e{pasting("100\n")}") == screen_after("e100")
+  expect screen_after("e{pasting("1\n2")}") == screen_after("e1 2")
+}
