@@ -35,6 +35,7 @@
 - A person's money is a finding, and its arithmetic is a reason.
 - A value's digits are 0 to 9. It may have leading zeros, but no spaces.
 - Enter closes the prompt even if the text is refused. The marks then stay, and the message shows until the family is edited, or a value is set or cleared.
+- At the prompt, a line feed that isn't part of a paste is Enter. So is Ctrl-J, which sends the same byte.
 - Entering the same value again, or clearing it when there's none, removes the marks too.
 - `e` does nothing while the teacher's table is shown.
 - From the step at which a case is referred, the last family's lost findings aren't listed, so that they can't be taken for a ruling.

@@ -66,6 +66,9 @@ fn value_prompt(edit app: App) {
     ui.text("Enter set (or clear, if empty)  Esc cancel", style: dim)
     if ui.is_pressed(:escape) { app.draft = none }
 
+    // Some terminals send the keypad's Enter as a line feed, which arrives as Ctrl-J.
+    if ui.is_pressed(:char('j'), mods: :ctrl) { app.enter_draft() }
+
     // Unless they're taken here, these suspend the program and redraw the screen.
     _ = ui.is_pressed(:char('z'), mods: :ctrl)
     _ = ui.is_pressed(:char('l'), mods: :ctrl)
