@@ -445,3 +445,14 @@ test "a line feed in pasted text doesn't close the prompt" {
   expect screen_after("e{pasting("100\n")}") == screen_after("e100")
   expect screen_after("e{pasting("1\n2")}") == screen_after("e1 2")
 }
+
+test "a family's first exclusion says that before, nobody was excluded" {
+  keys = adding("full brother, son")
+  expect step_text(keys)
+    == "+ full brother: excluded by rule E6 "
+      + "Rule E6: full sibling, paternal sibling — excluded when male descendant or father. "
+      + "This family has son. - Before, nobody was excluded"
+  expect screen_after(keys).contains("Steps 1, 2, 3 and 6 changed.")
+  expect step_lines(screen_after("{keys}-"))
+    == ["+ Excluded: nobody", "- No longer: full brother: excluded by rule E6"]
+}
