@@ -86,6 +86,7 @@ fn expected_lines(marked: Marked) -> List<Text> {
     :same => ["{subject}: {finding}"] + reasons
     :added => ["+ {subject}: {finding}"] + reasons
     :replaces(earlier) => ["* {subject}: {finding}", "Was: {earlier}"] + reasons
+    :gone if finding == "nobody" => ["- Before, nobody was excluded"]
     :gone => ["- No longer: {subject}: {finding}"]
   }
 }
@@ -455,4 +456,9 @@ test "a family's first exclusion says that before, nobody was excluded" {
   expect screen_after(keys).contains("Steps 1, 2, 3 and 6 changed.")
   expect step_lines(screen_after("{keys}-"))
     == ["+ Excluded: nobody", "- No longer: full brother: excluded by rule E6"]
+}
+
+test "removing a relative can bring the first exclusion too" {
+  keys = adding("daughter, daughter, son's daughter, son's son") + "-"
+  expect step_text(keys).ends_with("- Before, nobody was excluded")
 }
