@@ -38,6 +38,7 @@
 - At the prompt, a line feed that isn't part of a paste is Enter. So is Ctrl-J, which sends the same byte.
 - Entering the same value again, or clearing it when there's none, removes the marks too.
 - `e` does nothing while the teacher's table is shown.
+- When an edit brings a family's first exclusion, step 1 ends with "Before, nobody was excluded". Every other lost finding is listed after "No longer".
 - From the step at which a case is referred, the last family's lost findings aren't listed, so that they can't be taken for a ruling.
 - Names and labels are matched whatever their case. The taker of a surplus is shown as the table first spells them. The format's own words are English, in lower case, and those used in conditions can't be part of a name. A group can name any relative, but only the groups above it. `everyone` is every relative in the table, wherever they're declared.
 - A surplus rule's WHO is one taker, even if it reads like a list. It's refused if it has a weight, or if a relative or a group stands alone between its commas, `and`s or `or`s. So `husband or wife` is refused, and `son of the road` isn't.

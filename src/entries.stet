@@ -8,6 +8,13 @@ pub data Entry { subject: Text, finding: Text, reasons: List<Text> = [], is_refe
 
 pub fn Entry.headline(self) -> Text { "{@subject}: {@finding}" }
 
+pub const nobody_excluded = Entry { subject: "Excluded", finding: "nobody" }
+
+// Says that the finding held for the last family, and doesn't for this one.
+pub fn Entry.lost_headline(self) -> Text {
+  if self == nobody_excluded { "Before, nobody was excluded" } else { "No longer: {@headline()}" }
+}
+
 // Quotes a rule in the teacher's words, and says whom its conditions found in this family.
 pub fn cite(rule: Rule, family: [Member]) -> Text {
   claim result.starts_with("Rule {rule.id}: {rule.wording.who} — {rule.wording.ruling}")

@@ -107,7 +107,7 @@ fn not_reached(referred_at: Step) -> Entry {
 }
 
 fn explain_exclusions(exclusions: [Exclusion], family: [Member]) -> List<Entry> {
-  if exclusions.is_empty() { return [Entry { subject: "Excluded", finding: "nobody" }] }
+  if exclusions.is_empty() { return [entries.nobody_excluded] }
   exclusions.map(exclusion => Entry {
     subject: exclusion.name,
     finding: "excluded by rule {exclusion.rule.id}",

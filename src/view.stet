@@ -160,7 +160,7 @@ fn entry_rows(marked: Marked) {
   ui.row(() => {
     ui.label(margin_sign(change), style: change_style, width: :fixed(2))
     ui.column(width: :fill, () => {
-      if change is :gone { return ui.text("No longer: {entry.headline()}", style: dim) }
+      if change is :gone { return ui.text(entry.lost_headline(), style: dim) }
       subject = Run {
         text: "{entry.subject}: ",
         style: if entry.is_referral { referral_style } else { bold },
