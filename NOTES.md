@@ -1,7 +1,7 @@
 # Notes
 
 ## Open questions
-- **Who takes the coins that don't divide?** Three sons can't share 100.00 in whole coins, and neither the ticket nor a table says who gets the last 0.01. Giving it to one of them would be a guessed ruling, and rounding to the nearest coin could pay out more than there is. So each amount is rounded down, and step 6 lists what's left over for the teacher to decide: 3 × 33.33 + 0.01 left over = 100.00. It doesn't go to the taker of a surplus or of the remainder either. The shares stand, so the case isn't referred.
+- **Should a control character before `#` or `//` count as invisible?** One that isn't a space or a line ending, such as U+0001, is shown as `?`, so it counts as visible. Like `--`, it becomes part of the label, and the rule applies. Some editors hide such characters, but dropping them would change what existing tables mean.
 
 ## Rules that must always hold
 1. A completed division adds up to exactly the whole estate, and everyone has a whole number of parts.
@@ -33,6 +33,7 @@
 - A step has changed when one of its findings has. A different reason for the same finding, such as a second son behind the same exclusion, isn't a change.
 - Nothing is marked as changed after a family's first relative is added, after its last is removed, or after one is refused for passing the table's limit.
 - A person's money is a finding, and its arithmetic is a reason.
+- Coins that are left over don't go to the taker of a surplus or of the remainder. They don't refer the case, and the status line doesn't mention them.
 - A value's digits are 0 to 9. It may have leading zeros, but no spaces.
 - Enter closes the prompt even if the text is refused. The marks then stay, and the message shows until the family is edited, or a value is set or cleared.
 - At the prompt, a line feed that isn't part of a paste is Enter. So is Ctrl-J, which sends the same byte.

@@ -91,6 +91,8 @@ WHEN is `always`, or conditions joined by `and`. A condition counts relatives: `
 
 The order of the rules doesn't affect the shares. A case goes to the teacher if two rules that fit it disagree, if a relative is neither excluded nor given anything, or if no rule adjusts a total that needs it. A table with mistakes in it is refused, and their lines are listed.
 
+A table that's cut short, and is still a good table, is used as it stands, since nothing in it shows the loss. It may have lost whole rules, or the end of a rule's condition, so check the last rule with `t` after you copy one.
+
 ### The rest
 The rest is what the plain fractions leave before any adjustment, or nothing if they reach one. All fractions of the rest draw on that same rest. Each is then a fraction of the estate like any other, and may be reduced or increased. If it comes to nothing, its takers are listed with nothing, and adjustments pass them over.
 
@@ -124,7 +126,7 @@ They say that an answer is right if one is given. That the working never stops w
 
 These are only tested too:
 
-- Reading a table, including that `2/4` and `1/2` are the same ruling.
+- Reading a table, including where its lines end, that a line starting with `#` or `//` gives no ruling, which joiners are kept, and that `2/4` and `1/2` are the same ruling.
 - The small checks that the proofs share with the code, such as whether a rule names someone, whether an adjustment passes over a fraction that came to nothing, and whether two findings are the same.
 - That the base and the multiplier are the least that would do, and that the first of several rules is the one cited.
 - That the order of the rules doesn't affect the shares.
