@@ -1,5 +1,4 @@
 import random
-import extra/ucd/breaks
 import ./classroom { sample, sample_text }
 import ./exact { nat }
 
@@ -233,11 +232,10 @@ fn chars_with(property: Str) -> List<Char> {
   chars
 }
 
-// These come from Unicode's own rules, since a list of ours could share a gap with the reader's.
+// All white space ends a line, apart from the spaces and the tab. It comes from Unicode's tables,
+// since a list of ours could share a gap with the reader's.
 fn line_breaks() -> List<Char> {
-  chars_with("White_Space").filter(c => {
-    breaks.line_segments("a{c}b").map(segment => segment.break_kind) == [:mandatory, :mandatory]
-  })
+  chars_with("White_Space").filter(c => c != '\t' and unicode.category(c) is not :space_separator)
 }
 
 expect line_breaks().size == 7
