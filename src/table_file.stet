@@ -102,10 +102,8 @@ fn shapes_word(before: [Char], c: Char, after: [Char]) -> Bool {
 fn is_end_of_non_ascii_word(before: [Char], after: [Char]) -> Bool {
   next = after.first_where(c => not unicode.is_default_ignorable(c)) else ' '
   if unicode.is_letter(next) or unicode.is_digit(next) or is_combining_mark(next) { return false }
-  before.last_where(c => not (is_combining_mark(c) or unicode.is_default_ignorable(c)))
-      is some(last)
-    and unicode.is_letter(last)
-    and Int(last) > 0x7f
+  last = before.last_where(c => not (is_combining_mark(c) or unicode.is_default_ignorable(c)))
+  last is some(c) and unicode.is_letter(c) and Int(c) > 0x7f
 }
 
 fn is_combining_mark(c: Char) -> Bool {
