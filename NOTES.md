@@ -1,38 +1,27 @@
 # Notes
 
-## Open questions
-- **Should a control character before `#` or `//` count as invisible?** One that isn't a space or a line ending, such as U+0001, is shown as `?`, so it counts as visible. Like `--`, it becomes part of the label, and the rule applies. Some editors hide such characters, but dropping them would change what existing tables mean.
-
 ## Rules that must always hold
 1. A completed division adds up to exactly the whole estate, and everyone has a whole number of parts.
-2. My fixed fraction is exactly what the teacher's rule gives, unless a rule of the teacher's adjusts it. Enlarging the denominator never changes what I get.
-3. Nobody is excluded except by a rule of the teacher's that fits this family, and that rule is cited. Someone who is excluded gets nothing.
-4. No total is adjusted except by a rule of the teacher's that fits this family, and that rule is cited.
-5. A case that the table doesn't cover, or covers in two ways, is referred to the teacher, and no shares are given. Nobody is quietly left out.
-6. When I add a relative, the steps that are marked as changed are exactly those that changed.
-7. If I have a choice, I'm given exactly one of its options, and none that's listed is worth more.
-8. My fraction of the rest is exactly that, unless a cited rule adjusts it.
-9. The order of a table's rules never affects the shares.
-10. A table with no fraction of the rest and no choice gives the same working as before those rulings existed.
-11. Entering a value never changes my fraction or my parts.
-12. With no value entered, a table's working is the same as before values existed.
-13. My money is my fraction of the value: never more, and less only by a part of one coin. Someone with the same fraction gets the same money.
-14. No coin is made up or lost. The amounts, and anything that's shown as left over, add up to exactly the value.
-15. Every rule that the teacher wrote on a line of its own is read, however the lines end.
-16. A line that starts with `#` or `//` never gives a ruling.
+2. My fraction, of the estate or of the rest, is exactly what the teacher's rule gives, unless a cited rule adjusts it. Enlarging the denominator never changes what I get.
+3. Nobody is excluded, and no total is adjusted, except by a rule of the teacher's that fits this family, and that rule is cited. Someone who is excluded gets nothing.
+4. A case that the table doesn't cover, or covers in two ways, is referred to the teacher, and no shares are given. Nobody is quietly left out.
+5. When I add a relative, the steps that are marked as changed are exactly those that changed.
+6. If I have a choice, I'm given exactly one of its options, and none that's listed is worth more.
+7. The order of a table's rules never affects the shares.
+8. Entering a value never changes my fraction or my parts.
+9. My money is my fraction of the value: never more, and less only by a part of one coin. Someone with the same fraction gets the same money.
+10. No coin is made up or lost. The amounts, and anything that's shown as left over, add up to exactly the value.
+11. Every rule that the teacher wrote on a line of its own is read, however the lines end, but a line that starts with `#` or `//` never gives a ruling.
 
 ## Other rules
-- If several rules come to the same thing for a family, it's given once, and the first is cited.
-- Fractions in rulings are compared by value, so `2/6 of the rest` is `1/3 of the rest`. `1 of the rest` is a fraction, and isn't the same as `remainder`.
+- Fractions in rulings are compared in their lowest terms, so `2/6 of the rest` is `1/3 of the rest`. `1 of the rest` is a fraction, and isn't the same as `remainder`.
 - A choice's WHO is refused even if it comes to one relative, as `aunt x1`, `aunt, aunt` and a group of one do.
-- Options are valued on the rest that the other heirs' plain fractions leave. If a plain fraction wins and others draw on the rest, step 2 finds the rest again for them.
-- Where a family has a fraction of the rest or a choice, step 2 is in the order of calculation, and not of the rules. Its amounts, the winner and a tie for the greatest worth are findings, and their arithmetic is a reason.
-- A case is also referred if everyone is excluded, if an adjustment names only some of those who share a fraction, or if a reduction would leave those it names with nothing.
+- An option's worth is found from the rest that the other heirs' plain fractions leave. If a plain fraction wins and others draw on the rest, step 2 finds the rest again for them.
+- Where a family has a fraction of the rest or a choice, step 2 is in the order of calculation, and not of the rules.
 - A taker of the remainder gets nothing when the fractions leave nothing. That's a completed division.
 - An adjusted base is in its lowest terms. Step 5 multiplies it by the least number that lets each portion divide among its heads.
-- A step has changed when one of its findings has. A different reason for the same finding, such as a second son behind the same exclusion, isn't a change.
+- A different reason for the same finding, such as a second son behind the same exclusion, isn't a change. Step 2's amounts, a choice's winner, a tie for the greatest worth and a person's money are findings, and their arithmetic is a reason.
 - Nothing is marked as changed after a family's first relative is added, after its last is removed, or after one is refused for passing the table's limit.
-- A person's money is a finding, and its arithmetic is a reason.
 - Coins that are left over don't go to the taker of a surplus or of the remainder. They don't refer the case, and the status line doesn't mention them.
 - A value's digits are 0 to 9. It may have leading zeros, but no spaces.
 - Enter closes the prompt even if the text is refused. The marks then stay, and the message shows until the family is edited, or a value is set or cleared.

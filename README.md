@@ -52,7 +52,7 @@ The smallest coin is 0.01. An amount that isn't a whole number of coins is round
 
 A table is a text file in UTF-8, with `|` between its cells. Names can be in any language.
 
-A line that starts with `#` is a comment, so a rule that's labeled `#7` is dropped without a warning. A line that starts with `//` is a mistake, and the table is refused. Any other sign, such as `--` or `;`, becomes part of the rule's label, and the rule still applies.
+A line that starts with `#` is a comment, so a rule that's labeled `#7` is dropped without a warning. A line that starts with `//` is a mistake, and the table is refused. Any other sign, such as `--` or `;`, becomes part of the rule's label, and the rule still applies. So does a control character before `#` or `//`, such as U+0001, unless it's a space or a line ending. Your editor may hide it, but the program shows it as `?`.
 
     title | Our first table
 
@@ -89,7 +89,7 @@ WHO is a list of relatives and groups, or `everyone`, which is all of the table'
 
 WHEN is `always`, or conditions joined by `and`. A condition counts relatives: `son` (at least one), `no son`, `at least 2 son`, `at most 2 son` or `exactly 2 son`. `or` counts several kinds together, so `no son or daughter` means neither, and `wife and son or daughter` means a wife and at least one child. For "this or else that", write two rules. Relatives who are excluded are counted too.
 
-The order of the rules doesn't affect the shares. A case goes to the teacher if two rules that fit it disagree, if a relative is neither excluded nor given anything, or if no rule adjusts a total that needs it. A table with mistakes in it is refused, and their lines are listed.
+The order of the rules doesn't affect the shares. If several rules come to the same thing for a family, it's given once, and the first is cited. A case goes to the teacher if two rules that fit it disagree, if a relative is neither excluded nor given anything, or if no rule adjusts a total that needs it. A table with mistakes in it is refused, and their lines are listed.
 
 A table that's cut short, and is still a good table, is used as it stands, since nothing in it shows the loss. It may have lost whole rules, or the end of a rule's condition, so check the last rule with `t` after you copy one.
 
