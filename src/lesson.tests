@@ -36,6 +36,53 @@ test "a problem is written out from the exclusions to the shares" {
     ]
 }
 
+test "when all three of the grandfather's options tie, he shares the remainder" {
+  family = "husband, father's father, 2 full brother"
+  expect headlines(family, :fractions)[2..7] == [
+    "father's father, option 1: the remainder is 1/6",
+    "father's father, option 2: 1/3 of the rest is 1/6",
+    "father's father, option 3: 1/6",
+    "Tie: the remainder, 1/3 of the rest and 1/6, so the first listed wins",
+    "father's father: the remainder wins, by rule G4",
+  ]
+  expect headlines(family, :shares)[..3] == [
+    "husband: 1/2, or 3 parts of 6",
+    "father's father: 1/6, or 1 part of 6",
+    "full brother: 1/6, or 1 part of 6, to each of 2",
+  ]
+}
+
+test "all of the rest leaves no remainder, and puts step 2 in the order of calculation" {
+  rules = abc_rules([
+    "R1 | c | remainder | always",
+    "F2 | b | 1 of the rest | always",
+    "F1 | a | 1/4 | always",
+  ])
+  expect headlines("a, b, c", :fractions, rules) == [
+    "a: 1/4, by rule F1",
+    "The rest: 3/4",
+    "b: 1 of the rest is 3/4, by rule F2",
+    "c: the remainder, by rule R1",
+  ]
+  expect headlines("a, b, c", :shares, rules).has("c: nothing, as no remainder is left")
+
+  // With nobody to draw on the rest, step 2 is in the order of the rules.
+  expect headlines("a, c", :fractions, rules)
+    == ["c: the remainder, by rule R1", "a: 1/4, by rule F1"]
+  expect headlines("a, c", :shares, rules).has("c: 3/4, or 3 parts of 4")
+}
+
+test "a father's fraction and his remainder are rounded once, together" {
+  family = "daughter, father"
+  expect headlines(family, :fractions).has("father: the remainder, by rule R3")
+  expect headlines(family, :base).has("father (remainder): 6 − 4 = 2 parts")
+
+  lines = money_lines(family, 0.05)
+  expect lines[2..4]
+    == ["father: 1/2, or 3 parts of 6; gets 0.02", "0.05 × 1/2 rounds down to 0.02"]
+  expect lines[lines.size - 1].ends_with("0.02 + 0.02 + 0.01 left over = 0.05")
+}
+
 test "an exclusion and an adjustment each quote their rule" {
   expect entries_of("2 son, son's son", :exclusions)[0].reasons
     == ["Rule E1: son's son, son's daughter — excluded when son. This family has son (2)."]
@@ -72,6 +119,21 @@ test "a reduction shows each fraction before and after" {
     "New base: 7",
     "husband: 1/2 becomes 3/7 of the estate, or 3 parts",
     "full sister: 2/3 becomes 4/7 of the estate, or 4 parts",
+  ]
+}
+
+test "a reduction of some of the heirs shows who keeps their fraction" {
+  rules = abc_rules([
+    "F1 | a | 1/2 | always",
+    "F2 | b | 1/2 | always",
+    "F3 | c | 1/4 | always",
+    "A1 | b, c | reduced | always",
+  ])
+  expect headlines("a, b, c", :adjustment, rules)[2..] == [
+    "New base: 6",
+    "a: keeps 1/2, or 3 parts",
+    "b: 1/2 becomes 2/3 of the other 1/2, or 2 parts",
+    "c: 1/4 becomes 1/3 of the other 1/2, or 1 part",
   ]
 }
 

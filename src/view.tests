@@ -69,6 +69,48 @@ test "a referral is announced at every step" {
   expect screen_after("+{each(1..=6)}").contains("Ask the teacher: see step 4.")
 }
 
+test "README.md's first table is followed as relatives are removed" {
+  rule_table = read_table("""
+    title | Our first table
+
+    relative | wife | at most 4
+    relative | son
+    relative | daughter
+    relative | brother
+    group | child | son, daughter
+
+    # LABEL | WHO | RULING | WHEN | SOURCE, which may be left out
+    E1 | brother          | excluded  | son
+    F1 | wife             | 1/4       | no child | Qur'an 4:12
+    F2 | wife             | 1/8       | child    | Qur'an 4:12
+    F3 | daughter         | 1/2       | exactly 1 daughter and no son
+    F4 | daughter         | 2/3       | at least 2 daughter and no son
+    R1 | son x2, daughter | remainder | son
+    R2 | brother          | remainder | always
+    A1 | everyone         | reduced   | always
+    A2 | daughter         | increased | always
+    """)
+  family = "+{down}{down}++{down}+"
+  shares = step_text("{family}6", rule_table)
+  expect shares.contains("wife: 1/8, or 3 parts of 24")
+  expect shares.contains("daughter: 1/3, or 8 parts of 24, to each of 2")
+  expect shares.contains("brother: 5/24, or 5 parts of 24")
+
+  expect step_text("{family}-4", rule_table).contains("increased in proportion, by rule A2")
+  increased = step_text("{family}-6", rule_table)
+  expect increased.contains("wife: 1/8, or 2 parts of 16")
+  expect increased.contains("daughter: 7/16, or 7 parts of 16, to each of 2")
+
+  expect screen_after("{family}-{up}--", rule_table: rule_table)
+    .contains("Ask the teacher: see step 4.")
+}
+
+test "a table needs no title, and an empty cell sets no limit" {
+  rule_table = read_table("relative | a |\nR1 | a | remainder | always")
+  expect screen_after("", rule_table: rule_table).lines()[0].trim() == "The teacher's table"
+  expect step_text("+++++6", rule_table).contains("a: 1/5, or 1 part of 5, to each of 5")
+}
+
 test "both of two rules that disagree are quoted" {
   var app = App.new(read_table("relative | a\nX | a | 1/2 | always\nY | a | 1/3 | always"))
   var session = ui.Session.new((80, 24))
@@ -165,6 +207,17 @@ test "t leaves out no rule" {
 test "after reading the table, the problem is as it was" {
   keys = adding("wife, son") + "3"
   expect screen_after("{keys}t{down}+{each("t", "\x1b")}") == screen_after(keys)
+}
+
+test "e, n and the digits do nothing while the table is shown, and the marks and the money stay" {
+  keys = "{adding("wife")}e80\r{adding("son")}6"
+  reading = "{keys}t{each("e", "en", "en3")}"
+  expect screen_after(reading) == screen_after("{keys}t")
+
+  screen = screen_after("{reading}t")
+  expect screen == screen_after(keys)
+  expect screen.contains("+ wife: 1/8, or 1 part of 8; gets 10.00")
+  expect screen.contains("+ son: 7/8, or 7 parts of 8; gets 70.00")
 }
 
 test "n starts a new family" { expect screen_after("+6n") == screen_after("") }
@@ -393,6 +446,12 @@ test "a label or a source may have slashes in it" {
   expect step_text("{adding("son, son's daughter")}1", rule_table)
     .contains("son's daughter: excluded by rule 4/11 ")
   expect step_text("{adding("daughter")}4", rule_table).contains("(book 2 // page 7)")
+}
+
+test "a control character before # is part of a label, and is shown as ?" {
+  rule_table = read_table(sample_text.replace("# A3", "\u{1}# A3"))
+  expect step_text("{adding("wife")}4", rule_table)
+    .contains("the public treasury: the surplus of 3 parts, by rule ?# A3")
 }
 
 test "a Malayalam name is shown with the joiner at its end" {
