@@ -54,7 +54,7 @@ pub fn adjust(rules: [Rule], family: [Member], base: Split) -> Adjustment? {
     alike_rules_work_alike(chosen.rule, rule, family, base)
   }
 
-  split = if chosen.rule.ruling is :surplus {
+  split = if chosen.ruling is :surplus {
     give_surplus(base, chosen)
   } else {
     in_lowest_terms(rescale(base, chosen.rule))

@@ -4,8 +4,8 @@ import ./rules { Count, Member, Rule, Ruling }
 
 part proofs/awards, proofs/choice_referrals
 
-// What one rule gives, and those in this family who share it. `ruling` is the rule's own, until
-// a choice is replaced by the option that won.
+// What one rule gives, and those in this family who share it. To see what they get, read `ruling`
+// and not the rule's. It starts as the rule's own, but a choice's becomes the fraction that won.
 pub data Award { rule: Rule, ruling: Ruling, takers: List<Taker> } where takers.size > 0
 pub data Taker { name: Text, count: Count, weight: Count }
 
@@ -34,6 +34,9 @@ pub fn Award.among(heirs: [Member], rule: Rule) -> Award? {
 }
 
 pub fn Award.includes(self, name: Str) -> Bool { @takers.any(taker => taker.name == name) }
+
+// This stays true once the choice is made, when `ruling` no longer shows that there was one.
+pub fn Award.is_from_choice(self) -> Bool { @rule.ruling is :best_of(_) }
 
 pub fn Award.plain_fraction(self) -> Fraction? {
   if @ruling is :fixed(fraction) { fraction } else { none }
@@ -81,11 +84,11 @@ pub fn assign(rules: [Rule], family: [Member], heirs: [Member]) -> List<Award> {
 
   if heirs.is_empty() { fail Referral.no_heirs }
   fitting = distinct_awards(rules, family, heirs)
-  if fitting.first_where(award => award.rule.ruling is :refer) is some(referred) {
+  if fitting.first_where(award => award.ruling is :refer) is some(referred) {
     fail Referral.by_rule(referred.rule)
   }
 
-  awards = fitting.filter(award => award.rule.ruling.is_share())
+  awards = fitting.filter(award => award.ruling.is_share())
   prove every award in awards { is_founded(award, rules, family, heirs) }
   prove follows_each_rule(awards, rules, family, heirs)
   prove every award in awards { applies(award.rule, family, heirs) } by {
@@ -127,8 +130,8 @@ pub fn assign(rules: [Rule], family: [Member], heirs: [Member]) -> List<Award> {
 
 // There's one remainder, and a relative has one fraction, though they may have both.
 fn compete(a: Award, b: Award) -> Bool {
-  if a.rule.ruling is :remainder { return b.rule.ruling is :remainder }
-  b.rule.ruling.is_fraction() and a.takers.any(taker => b.includes(taker.name))
+  if a.ruling is :remainder { return b.ruling is :remainder }
+  b.ruling.is_fraction() and a.takers.any(taker => b.includes(taker.name))
 }
 
 pub spec fn has_no_rivals(awards: [Award]) -> Bool {
@@ -334,7 +337,7 @@ pub fn distinct_awards(rules: [Rule], family: [Member], heirs: [Member]) -> List
       alike_rules_have_equal_takers(award.takers, takers, award.rule, rule, heirs)
     }
 
-    if awards.any(award => award.rule.ruling == rule.ruling and award.takers == takers) { continue }
+    if awards.any(award => award.ruling == rule.ruling and award.takers == takers) { continue }
     awards.push(Award { rule, ruling: rule.ruling, takers })
   }
 

@@ -14,10 +14,12 @@ pub fn explain_fractions(base: Split, choice: Choice?, family: [Member]) -> List
     return base.portions.map(portion => explain_award(portion.award, family))
   }
 
-  // Each amount comes after those that it depends on.
+  // A fraction that won a choice is left out of these, since it's written with the choice.
   awards = base.awards()
-  drawing = awards.filter(award => award.rule.ruling is :of_rest(_))
-  plain = awards.filter(award => award.rule.ruling is :fixed(_))
+  plain = awards.filter(award => award.ruling is :fixed(_) and not award.is_from_choice())
+  drawing = awards.filter(award => award.ruling is :of_rest(_) and not award.is_from_choice())
+
+  // Each amount comes after those that it depends on.
   var written = plain.map(award => explain_award(award, family))
   if choice is some(made) and made.options.any(valued => valued.option is not :fixed(_)) {
     written += [explain_rest("The rest", made.others)] + explain_choice(made, family)
