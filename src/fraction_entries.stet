@@ -21,20 +21,37 @@ pub fn explain_fractions(base: Split, choice: Choice?, family: [Member]) -> List
 
   // Each amount comes after those that it depends on.
   var written = plain.map(award => explain_award(award, family))
-  if choice is some(made) and made.options.any(valued => valued.option is not :fixed(_)) {
-    written += [explain_rest("The rest", made.others)] + explain_choice(made, family)
-    if made.best().option is :fixed(_) and not drawing.is_empty() {
-      written.push(explain_rest("The rest after the choice", base))
+  if choice is some(made) {
+    if needs_rest(made) {
+      written.push(explain_rest("The rest", made.rest, made.others))
     }
-  } else {
-    if choice is some(made) { written += explain_choice(made, family) }
-    if not drawing.is_empty() { written.push(explain_rest("The rest", base)) }
+
+    written += explain_choice(made, family)
   }
 
-  rest = rest_after(awards)
-  written += drawing.map(award => explain_award_of_rest(award, rest, family))
+  if not drawing.is_empty() {
+    rest = rest_after(awards)
+    if heading_of_final_rest(choice) is some(heading) {
+      written.push(explain_rest(heading, rest, base))
+    }
+
+    written += drawing.map(award => explain_award_of_rest(award, rest, family))
+  }
+
   written
     + awards.filter(award => award.ruling is :remainder).map(award => explain_award(award, family))
+}
+
+// Only a choice among plain fractions can be made without finding the rest.
+fn needs_rest(choice: Choice) -> Bool {
+  choice.options.any(valued => valued.option is not :fixed(_))
+}
+
+// Returns none if the rest was shown for the choice, and the winner left it as it was.
+fn heading_of_final_rest(choice: Choice?) -> Str? {
+  made = choice else return "The rest"
+  if not needs_rest(made) { return "The rest" }
+  if made.best().option is :fixed(_) { "The rest after the choice" } else { none }
 }
 
 fn explain_award(award: Award, family: [Member]) -> Entry {
@@ -67,8 +84,7 @@ fn sharing(award: Award) -> Text {
   }
 }
 
-fn explain_rest(subject: Str, base: Split) -> Entry {
-  rest = rest_after(base.awards())
+fn explain_rest(subject: Str, rest: Fraction, base: Split) -> Entry {
   plain = base.portions.filter(portion => portion.award.ruling is :fixed(_))
   terms = plain.map(portion => in_words(portion.award.ruling))
   cited = by_rules(plain.map(portion => portion.award))
