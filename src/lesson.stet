@@ -5,10 +5,11 @@ import ./division { Division, Share, heads, needed_multiplier }
 import ./entries { Entry, cite, list_in_words }
 import ./exact { Fraction, gcd, nat }
 import ./exclusions { Exclusion }
-import ./fraction_entries { explain_fractions }
+import ./steps/fraction_entries { explain_fractions }
 import ./money { Money, Payment, Value }
-import ./parts { Portion, Split, total }
-import ./rules { Count, Member, Rule }
+import ./parts { Portion, Split, held_fraction, total }
+import ./rules { Member, Rule }
+import ./steps/phrases { addition, in_parts, portion_name, times }
 import ./working { Solution, Working, work_out }
 
 pub table Step | title: Str    | question: Str {
@@ -132,14 +133,8 @@ fn explain_base(base: Split) -> List<Entry> {
       none => "{base.denominator} − {total(fixed)} = {in_parts(portion.parts)}"
     }
 
-    Entry { subject: holders(portion), finding }
+    Entry { subject: portion_name(portion), finding }
   })
-}
-
-// Returns the fraction of the estate that step 2 gave, if it gave one.
-fn held_fraction(base: Split, portion: Portion) -> Fraction? {
-  if not portion.holds_fraction() { return none }
-  portion.award.plain_fraction() else base.fraction(portion.parts)
 }
 
 fn explain_total(base: Split) -> Entry {
@@ -164,7 +159,7 @@ fn explain_adjustment(solution: Solution, family: [Member]) -> List<Entry> {
   reasons: List<Text> = [cite(rule, family)]
   if adjustment.split.portions.get(base.portions.size) is some(surplus) {
     finding = "the surplus of {in_parts(surplus.parts)}, by rule {rule.id}"
-    return [explain_total(base), Entry { subject: holders(surplus), finding, reasons }]
+    return [explain_total(base), Entry { subject: portion_name(surplus), finding, reasons }]
   }
 
   finding = "fractions are {rule.wording.ruling} in proportion, by rule {rule.id}"
@@ -194,7 +189,7 @@ fn explain_rescaling(base: Split, adjustment: Adjustment) -> List<Entry> {
     }
 
     written.push(Entry {
-      subject: holders(portion),
+      subject: portion_name(portion),
       finding: "{change}, or {in_parts(split.portions[at].parts)}",
     })
   }
@@ -253,7 +248,7 @@ fn explain_heads(portion: Portion) -> Entry {
 
   verdict: Text = if need == nat(1) { "comes out whole" } else { "needs × {need}" }
   Entry {
-    subject: holders(portion),
+    subject: portion_name(portion),
     finding: "sharing {in_parts(portion.parts)} among {head_count} heads {verdict}",
     reasons,
   }
@@ -333,22 +328,4 @@ fn explain_left_over(left_over: Money, value: Value) -> Entry {
       "The smallest coin is 0.01, and no rule says who takes what rounding down leaves.",
     ],
   }
-}
-
-// A relative may hold both a fixed fraction and the remainder, so the remainder is labeled.
-fn holders(portion: Portion) -> Text {
-  names = list_in_words(portion.award.takers.map(taker => taker.name))
-  if portion.award.ruling is :remainder { "{names} (remainder)" } else { names }
-}
-
-fn in_parts(parts: Nat) -> Text {
-  if parts == nat(1) { "1 part" } else { "{parts} parts" }
-}
-
-fn times<N: Shown>(count: Count, n: N) -> Text {
-  if count == 1 { "{n}" } else { "{count} × {n}" }
-}
-
-fn addition(split: Split) -> Text {
-  split.portions.map(portion => portion.parts.decimal()).join(" + ")
 }

@@ -91,6 +91,12 @@ pub fn Split.awards(self) -> List<Award> { @portions.map(portion => portion.awar
 // Returns what fraction of the estate so many parts are.
 pub fn Split.fraction(self, parts: Nat) -> Fraction { Fraction.new(parts, @denominator) }
 
+// Returns the fraction of the estate that step 2 gave, if it gave one.
+pub fn held_fraction(base: Split, portion: Portion) -> Fraction? {
+  if not portion.holds_fraction() { return none }
+  portion.award.plain_fraction() else base.fraction(portion.parts)
+}
+
 // Puts the fractions over their lowest common denominator. The remainder is what they leave, which
 // may be nothing.
 pub fn find_base(awards: [Award]) -> Split {

@@ -1,11 +1,12 @@
 // Writes out step 2: each award, how the rest is found, and how a choice is made.
-import ./awards { Award }
-import ./choices { Choice, Valued, own_takers, remainder_in }
-import ./division { heads }
-import ./entries { Entry, cite, list_in_words }
-import ./exact { Fraction, nat }
-import ./parts { Portion, Split, rest_after, total }
-import ./rules { Member, Ruling }
+import ../awards { Award }
+import ../choices { Choice, Valued, own_takers, remainder_in }
+import ../division { heads }
+import ../entries { Entry, cite, list_in_words }
+import ../exact { Fraction, nat }
+import ../parts { Portion, Split, rest_after, total }
+import ../rules { Member, Ruling }
+import ./phrases { taker_names }
 
 pub fn explain_fractions(base: Split, choice: Choice?, family: [Member]) -> List<Entry> {
   claim every entry in result { not entry.is_referral }
@@ -56,7 +57,7 @@ fn heading_of_final_rest(choice: Choice?) -> Str? {
 
 fn explain_award(award: Award, family: [Member]) -> Entry {
   Entry {
-    subject: holders(award),
+    subject: taker_names(award),
     finding: "{in_words(award.ruling)}{sharing(award)}, by rule {award.rule.id}",
     reasons: [cite(award.rule, family)],
   }
@@ -66,13 +67,11 @@ fn explain_award_of_rest(award: Award, rest: Fraction, family: [Member]) -> Entr
   fraction = fraction_of_rest(award)
   worth = amount(fraction.mul(rest))
   Entry {
-    subject: holders(award),
+    subject: taker_names(award),
     finding: "{in_words(award.ruling)} is {worth}{sharing(award)}, by rule {award.rule.id}",
     reasons: ["{product(fraction, rest)}.", cite(award.rule, family)],
   }
 }
-
-fn holders(award: Award) -> Text { list_in_words(award.takers.map(taker => taker.name)) }
 
 fn sharing(award: Award) -> Text {
   if award.takers.any(taker => taker.weight > 1) {
@@ -112,7 +111,7 @@ fn explain_choice(choice: Choice, family: [Member]) -> List<Entry> {
   shared: Text = if best.option is :remainder { "" } else { sharing(choice.award) }
   written + [
     Entry {
-      subject: holders(choice.award),
+      subject: taker_names(choice.award),
       finding: "{in_words(best.option.ruling())} wins{shared}, by rule {choice.award.rule.id}",
       reasons: [cite(choice.award.rule, family)],
     },
@@ -121,7 +120,7 @@ fn explain_choice(choice: Choice, family: [Member]) -> List<Entry> {
 
 fn explain_option(choice: Choice, at: Size, family: [Member]) -> Entry {
   Valued { option, worth } = choice.options[at]
-  subject = "{holders(choice.award)}, option {at + 1}"
+  subject = "{taker_names(choice.award)}, option {at + 1}"
   reasons: List<Text> = match option {
     :fixed(_) => return Entry { subject, finding: "{worth}" }
     :of_rest(fraction) => ["{product(fraction, choice.rest)}."]

@@ -1,6 +1,6 @@
-import ./classroom { abc_rules, family_of, sample }
-import ./lesson { Lesson }
-import ./rules { Rule }
+import ../classroom { abc_rules, family_of, sample }
+import ../lesson { Lesson }
+import ../rules { Rule }
 
 // Returns step 2's findings and reasons, with each quotation cut down to its label.
 fn written(family: Str, rules: [Rule] = sample.rules) -> List<Text> {
