@@ -1,5 +1,7 @@
-// Tables and families that the tests share.
+// Tables, families and lessons that the tests share.
 import random
+import ./entries { Entry }
+import ./lesson { Lesson, Step }
 import ./rules { Member, Rule, RuleTable }
 import ./table_file
 
@@ -37,4 +39,12 @@ pub fn random_family(edit rng: random.Rng) -> List<Member> {
   sample.relatives.filter(_ => rng.below(rarity) == 0).map(relative => {
     Member { name: relative.name, count: 1 + rng.below(relative.limit else 3) }
   })
+}
+
+pub fn entries_of(family: Str, step: Step, rules: [Rule] = sample.rules) -> List<Entry> {
+  Lesson.new(rules, family_of(family)).entries(step)
+}
+
+pub fn headlines(family: Str, step: Step, rules: [Rule] = sample.rules) -> List<Text> {
+  entries_of(family, step, rules).map(entry => entry.headline())
 }

@@ -1,14 +1,16 @@
 // Writes a problem's working out step by step, as a student would on paper.
 import big { Nat }
 import ./adjustments { Adjustment, is_rescaled }
-import ./division { Division, Share, heads, needed_multiplier }
-import ./entries { Entry, cite, list_in_words }
-import ./exact { Fraction, gcd, nat }
-import ./exclusions { Exclusion }
-import ./steps/fraction_entries { explain_fractions }
+import ./division { Division, Share }
+import ./entries { Entry, cite }
+import ./exact { Fraction }
 import ./money { Money, Payment, Value }
-import ./parts { Portion, Split, held_fraction, total }
+import ./parts { Split, held_fraction, total }
 import ./rules { Member, Rule }
+import ./steps/base_entries { explain_base }
+import ./steps/enlargement_entries { explain_enlargement }
+import ./steps/exclusion_entries { explain_exclusions }
+import ./steps/fraction_entries { explain_fractions }
 import ./steps/phrases { addition, in_parts, portion_name, times }
 import ./working { Solution, Working, work_out }
 
@@ -107,36 +109,6 @@ fn not_reached(referred_at: Step) -> Entry {
   }
 }
 
-fn explain_exclusions(exclusions: [Exclusion], family: [Member]) -> List<Entry> {
-  if exclusions.is_empty() { return [entries.nobody_excluded] }
-  exclusions.map(exclusion => Entry {
-    subject: exclusion.name,
-    finding: "excluded by rule {exclusion.rule.id}",
-    reasons: [cite(exclusion.rule, family)],
-  })
-}
-
-fn explain_base(base: Split) -> List<Entry> {
-  fixed = base.portions.filter(portion => portion.holds_fraction())
-  denominators = fixed.filter_map(portion => held_fraction(base, portion)?.denominator.decimal())
-  reason: Text = match denominators.size {
-    0 => "There are no fixed fractions, so the estate starts as one part."
-    1 => "That's the denominator of the only fixed fraction."
-    else => "That's the least common multiple of {list_in_words(denominators)}."
-  }
-
-  heading = Entry { subject: "Base", finding: "{base.denominator}", reasons: [reason] }
-  [heading] + base.portions.map(portion => {
-    finding = match held_fraction(base, portion) {
-      some(fraction) => "{fraction} × {base.denominator} = {in_parts(portion.parts)}"
-      none if portion.parts.is_zero() => "nothing is left"
-      none => "{base.denominator} − {total(fixed)} = {in_parts(portion.parts)}"
-    }
-
-    Entry { subject: portion_name(portion), finding }
-  })
-}
-
 fn explain_total(base: Split) -> Entry {
   taken = total(base.portions)
   finding: Text = match taken.compare(base.denominator) {
@@ -195,63 +167,6 @@ fn explain_rescaling(base: Split, adjustment: Adjustment) -> List<Entry> {
   }
 
   written
-}
-
-fn explain_enlargement(solution: Solution) -> List<Entry> {
-  before = solution.adjusted()
-  after = solution.enlargement.split
-  multiplier = solution.enlargement.multiplier
-  needs = before.portions.map(needed_multiplier).filter(need => need != nat(1))
-  shared = before.portions.filter(
-    portion => heads(portion.award.takers) != nat(1) and not portion.parts.is_zero()
-  )
-  conclusion = if needs.is_empty() {
-    Entry {
-      subject: "Denominator",
-      finding: "stays at {before.denominator}, as everyone has whole parts",
-    }
-  } else {
-    var reasons: List<Text> = ["The parts are multiplied too, and become {addition(after)}."]
-    if needs.size > 1 {
-      reasons.insert(
-        0,
-        "{multiplier} is the least common multiple of {list_in_words(needs.map(need => need.decimal()))}.",
-      )
-    }
-
-    Entry {
-      subject: "Denominator",
-      finding: "{before.denominator} × {multiplier} = {after.denominator}",
-      reasons,
-    }
-  }
-
-  shared.map(explain_heads) + [conclusion]
-}
-
-fn explain_heads(portion: Portion) -> Entry {
-  takers = portion.award.takers
-  head_count = heads(takers)
-  need = needed_multiplier(portion)
-  var reasons = List<Text>()
-  if takers.size > 1 {
-    terms = takers.map(taker => times(taker.count, nat(taker.weight)))
-    reasons.push("The heads are {terms.join(" + ")} = {head_count}.")
-  }
-
-  if need == head_count {
-    reasons.push("{portion.parts} and {head_count} have no common factor.")
-  } else if need != nat(1) {
-    factor = gcd(portion.parts, head_count)
-    reasons.push("Both divide by {factor}, and {head_count} ÷ {factor} = {need}.")
-  }
-
-  verdict: Text = if need == nat(1) { "comes out whole" } else { "needs × {need}" }
-  Entry {
-    subject: portion_name(portion),
-    finding: "sharing {in_parts(portion.parts)} among {head_count} heads {verdict}",
-    reasons,
-  }
 }
 
 fn explain_division(division: Division, base: Split) -> List<Entry> {

@@ -2,15 +2,8 @@ import codec
 import random
 import sha256 { Sha256 }
 import ./classroom {
-  abc_rules, family_of, plain_sample, random_family, read_table, sample, sample_text,
-}
-
-fn entries_of(family: Str, step: Step, rules: [Rule] = sample.rules) -> List<Entry> {
-  Lesson.new(rules, family_of(family)).entries(step)
-}
-
-fn headlines(family: Str, step: Step, rules: [Rule] = sample.rules) -> List<Text> {
-  entries_of(family, step, rules).map(entry => entry.headline())
+  abc_rules, entries_of, family_of, headlines, plain_sample, random_family, read_table, sample,
+  sample_text,
 }
 
 test "a problem is written out from the exclusions to the shares" {
@@ -90,28 +83,6 @@ test "an exclusion and an adjustment each quote their rule" {
     == ["Rule A1: everyone — reduced ('awl)."]
 }
 
-test "each excluded relative is shown with their own rule" {
-  expect entries_of("son, son's son, mother, mother's mother", :exclusions) == [
-    Entry {
-      subject: "son's son",
-      finding: "excluded by rule E1",
-      reasons: ["Rule E1: son's son, son's daughter — excluded when son. This family has son."],
-    },
-    Entry {
-      subject: "mother's mother",
-      finding: "excluded by rule E4",
-      reasons: ["Rule E4: grandmother — excluded when mother. This family has mother."],
-    },
-  ]
-}
-
-test "each fraction quotes its own rule" {
-  expect entries_of("wife, son", :fractions).flat_map(entry => entry.reasons) == [
-    "Rule F4: wife — 1/8 when descendant (Qur'an 4:12). This family has son.",
-    "Rule R1: son x2, daughter — remainder when son (Qur'an 4:11). This family has son.",
-  ]
-}
-
 test "a reduction shows each fraction before and after" {
   expect headlines("husband, 2 full sister, brother's son", :adjustment) == [
     "Total: 7/6, which is above one",
@@ -170,33 +141,6 @@ test "the base and the total are explained" {
     == ["That's the least common multiple of 8, 2 and 6."]
   expect entries_of("wife, daughter, mother", :adjustment)[0].reasons
     == ["The parts are 3 + 12 + 4, out of 24."]
-}
-
-test "whole parts start from the adjusted base" {
-  expect headlines("2 wife, daughter, mother", :whole_parts) == [
-    "wife: sharing 4 parts among 2 heads comes out whole",
-    "Denominator: stays at 32, as everyone has whole parts",
-  ]
-
-  // The nephews get nothing, so they have nothing to share out.
-  expect headlines("husband, 5 full sister, 2 brother's son", :whole_parts)
-    == ["full sister: sharing 4 parts among 5 heads needs × 5", "Denominator: 7 × 5 = 35"]
-}
-
-test "heads are counted by weight" {
-  expect entries_of("3 son, daughter", :whole_parts)[0].reasons
-    == ["The heads are 3 × 2 + 1 = 7.", "1 and 7 have no common factor."]
-}
-
-test "the multiplier is explained" {
-  expect entries_of("4 wife, 6 daughter, full sister", :whole_parts)
-      .flat_map(entry => entry.reasons)
-    == [
-      "3 and 4 have no common factor.",
-      "Both divide by 2, and 6 ÷ 2 = 3.",
-      "12 is the least common multiple of 4 and 3.",
-      "The parts are multiplied too, and become 36 + 192 + 60.",
-    ]
 }
 
 test "a taker of the remainder is told why there's nothing" {
@@ -278,15 +222,6 @@ test "a table with no fraction of the rest and no choice keeps its working, word
 
   expect codec.hex(written.digest())
     == "d4ff788e6c4a2c2ac58fc373f04ee108b464e086edf7c41d9b6f108e20a73817"
-}
-
-test "a fraction of the rest is counted in the base in its lowest terms" {
-  expect headlines("wife, father, mother", :base) == [
-    "Base: 4",
-    "wife: 1/4 × 4 = 1 part",
-    "mother: 1/4 × 4 = 1 part",
-    "father (remainder): 4 − 2 = 2 parts",
-  ]
 }
 
 test "a fraction of no rest is listed with nothing, and left out of an adjustment" {

@@ -1,12 +1,18 @@
-import ../classroom { abc_rules, family_of, sample }
-import ../lesson { Lesson }
+import ../classroom { abc_rules, entries_of, sample }
 import ../rules { Rule }
 
 // Returns step 2's findings and reasons, with each quotation cut down to its label.
 fn written(family: Str, rules: [Rule] = sample.rules) -> List<Text> {
-  Lesson.new(rules, family_of(family)).entries(:fractions).flat_map(entry => {
+  entries_of(family, :fractions, rules).flat_map(entry => {
     [entry.headline()] + entry.reasons.map(reason => "  {reason.cut(':').0}")
   })
+}
+
+test "each fraction quotes its own rule" {
+  expect entries_of("wife, son", :fractions).flat_map(entry => entry.reasons) == [
+    "Rule F4: wife — 1/8 when descendant (Qur'an 4:12). This family has son.",
+    "Rule R1: son x2, daughter — remainder when son (Qur'an 4:11). This family has son.",
+  ]
 }
 
 test "the mother's third of the rest shows its working" {
