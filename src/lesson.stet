@@ -1,17 +1,13 @@
-// Writes a problem's working out step by step, as a student would on paper.
-import big { Nat }
-import ./adjustments { Adjustment, is_rescaled }
-import ./division { Division, Share }
+// A problem's six steps, and which of them a family reaches. Each step's wording is in steps/.
 import ./entries { Entry, cite }
-import ./exact { Fraction }
-import ./money { Money, Payment, Value }
-import ./parts { Split, held_fraction, total }
+import ./money { Value }
 import ./rules { Member, Rule }
+import ./steps/adjustment_entries { explain_adjustment, explain_total }
 import ./steps/base_entries { explain_base }
 import ./steps/enlargement_entries { explain_enlargement }
 import ./steps/exclusion_entries { explain_exclusions }
 import ./steps/fraction_entries { explain_fractions }
-import ./steps/phrases { addition, in_parts, portion_name, times }
+import ./steps/share_entries { explain_division, explain_payout }
 import ./working { Solution, Working, work_out }
 
 pub table Step | title: Str    | question: Str {
@@ -106,141 +102,5 @@ fn not_reached(referred_at: Step) -> Entry {
   Entry {
     subject: "Not reached",
     finding: "the case went to the teacher at step {referred_at.number()}",
-  }
-}
-
-fn explain_total(base: Split) -> Entry {
-  taken = total(base.portions)
-  finding: Text = match taken.compare(base.denominator) {
-    0 => "exactly one, so nothing is adjusted"
-    1 => "{taken}/{base.denominator}, which is above one"
-    else => "{taken}/{base.denominator}, which is below one"
-  }
-
-  Entry {
-    subject: "Total",
-    finding,
-    reasons: ["The parts are {addition(base)}, out of {base.denominator}."],
-  }
-}
-
-fn explain_adjustment(solution: Solution, family: [Member]) -> List<Entry> {
-  base = solution.base
-  adjustment = solution.adjustment else return [explain_total(base)]
-  rule = adjustment.rule
-  reasons: List<Text> = [cite(rule, family)]
-  if adjustment.split.portions.get(base.portions.size) is some(surplus) {
-    finding = "the surplus of {in_parts(surplus.parts)}, by rule {rule.id}"
-    return [explain_total(base), Entry { subject: portion_name(surplus), finding, reasons }]
-  }
-
-  finding = "fractions are {rule.wording.ruling} in proportion, by rule {rule.id}"
-  [explain_total(base), Entry { subject: "Adjustment", finding, reasons }]
-    + explain_rescaling(base, adjustment)
-}
-
-fn explain_rescaling(base: Split, adjustment: Adjustment) -> List<Entry> {
-  Adjustment { rule, split } = adjustment
-  asked = total(base.portions.filter(portion => is_rescaled(portion, rule)))
-  given = total(split.portions.filter(portion => is_rescaled(portion, rule)))
-  rest: Text = if given == split.denominator {
-    "the estate"
-  } else {
-    "the other {split.fraction(given)}"
-  }
-
-  var written: List<Entry> = [Entry { subject: "New base", finding: "{split.denominator}" }]
-  for at, portion in base.portions {
-    fraction = held_fraction(base, portion) else continue
-    change = if not is_rescaled(portion, rule) {
-      "keeps {fraction}"
-    } else if portion.parts == asked {
-      "{fraction} becomes all of {rest}"
-    } else {
-      "{fraction} becomes {portion.parts}/{asked} of {rest}"
-    }
-
-    written.push(Entry {
-      subject: portion_name(portion),
-      finding: "{change}, or {in_parts(split.portions[at].parts)}",
-    })
-  }
-
-  written
-}
-
-fn explain_division(division: Division, base: Split) -> List<Entry> {
-  division.shares.map(share => explain_share(share, division.denominator, base))
-    + [add_up_parts(division)]
-}
-
-fn add_up_parts(division: Division) -> Entry {
-  terms = division.shares.map(share => times(share.count, share.parts_each))
-  finding = "{terms.join(" + ")} = {in_parts(division.denominator)}, the whole estate"
-  Entry { subject: "Total", finding }
-}
-
-fn explain_share(share: Share, denominator: Nat, base: Split) -> Entry {
-  fraction = Fraction.new(share.parts_each, denominator)
-  finding: Text = if share.parts_each.is_zero() {
-    draws_on_rest = base.portions.any(
-      portion => portion.award.ruling is :of_rest(_) and portion.award.includes(share.name)
-    )
-    "nothing, as no {if draws_on_rest { "rest" } else { "remainder" }} is left"
-  } else if share.count == 1 {
-    "{fraction}, or {in_parts(share.parts_each)} of {denominator}"
-  } else {
-    "{fraction}, or {in_parts(share.parts_each)} of {denominator}, to each of {share.count}"
-  }
-
-  Entry { subject: share.name, finding }
-}
-
-// Says all that `explain_division` does, with the money beside it.
-fn explain_payout(division: Division, base: Split, value: Value) -> List<Entry> {
-  // Each share keeps its fraction and its parts, word for word, and ends with its own amount.
-  claim every at, payment in money.pay_out(division, value).payments {
-    result.get(at) is some(entry)
-      and entry.subject == payment.share.name
-      and entry.finding.starts_with(
-        explain_share(payment.share, division.denominator, base).finding
-      )
-      and (payment.share.parts_each.is_zero() or entry.finding.ends_with(" {payment.amount}"))
-  }
-
-  payout = money.pay_out(division, value)
-  var written =
-    payout.payments.map(payment => explain_payment(payment, division.denominator, base, value))
-  var terms = payout.payments.map(payment => times(payment.share.count, payment.amount))
-  if payout.left_over != 0 {
-    written.push(explain_left_over(payout.left_over, value))
-    terms.push("{payout.left_over} left over")
-  }
-
-  var sum = add_up_parts(division)
-  sum.finding.add("; in money, {terms.join(" + ")} = {value}")
-  written + [sum]
-}
-
-fn explain_payment(payment: Payment, denominator: Nat, base: Split, value: Value) -> Entry {
-  Payment { share, amount, is_rounded } = payment
-  entry = explain_share(share, denominator, base)
-  if share.parts_each.is_zero() { return entry }
-  fraction = Fraction.new(share.parts_each, denominator)
-  Entry {
-    ..entry,
-    finding: "{entry.finding}; {if share.count == 1 { "gets" } else { "each gets" }} {amount}",
-    reasons: ["{value} × {fraction} {if is_rounded { "rounds down to" } else { "=" }} {amount}"],
-  }
-}
-
-fn explain_left_over(left_over: Money, value: Value) -> Entry {
-  Entry {
-    subject: "Left over",
-    finding: "{left_over}, for the teacher to decide",
-    reasons: [
-      "{value} − {value - left_over} = {left_over}",
-      "The smallest coin is 0.01, and no rule says who takes what rounding down leaves.",
-    ],
   }
 }
