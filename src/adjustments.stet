@@ -8,6 +8,11 @@ part proofs/adjustments
 
 pub data Adjustment { rule: Rule, split: Split }
 
+// Returns the outsider's portion, or none if the rule reduces or increases the heirs' fractions.
+pub fn Adjustment.surplus(self) -> read Portion? {
+  @split.portions.last_where(portion => portion.award.ruling is :surplus)
+}
+
 // Why the teacher has to say how to adjust the total.
 pub type Referral =
   | no_rule

@@ -11,7 +11,7 @@ pub fn explain_adjustment(solution: Solution, family: [Member]) -> List<Entry> {
   adjustment = solution.adjustment else return [explain_total(base)]
   rule = adjustment.rule
   reasons: List<Text> = [cite(rule, family)]
-  if adjustment.split.portions.get(base.portions.size) is some(surplus) {
+  if adjustment.surplus() is some(surplus) {
     finding = "the surplus of {in_parts(surplus.parts)}, by rule {rule.id}"
     return [explain_total(base), Entry { subject: portion_name(surplus), finding, reasons }]
   }
