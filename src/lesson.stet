@@ -7,7 +7,7 @@ import ./steps/base_entries { explain_base }
 import ./steps/enlargement_entries { explain_enlargement }
 import ./steps/exclusion_entries { explain_exclusions }
 import ./steps/fraction_entries { explain_fractions }
-import ./steps/share_entries { explain_division, explain_payout }
+import ./steps/share_entries { explain_shares }
 import ./working { Solution, Working, work_out }
 
 pub table Step | title: Str    | question: Str {
@@ -91,10 +91,7 @@ pub fn Lesson.entries(self, step: Step) -> List<Entry> {
     (_, :unadjusted(_, _)) => [not_reached(:adjustment)]
     (:adjustment, :solved(solution)) => explain_adjustment(solution, @family)
     (:whole_parts, :solved(solution)) => explain_enlargement(solution)
-    (:shares, :solved(solution)) => match @value {
-      none => explain_division(solution.division, solution.base)
-      some(value) => explain_payout(solution.division, solution.base, value)
-    }
+    (:shares, :solved(solution)) => explain_shares(solution.division, solution.base, @value)
   }
 }
 

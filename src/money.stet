@@ -24,10 +24,11 @@ fn is_digits(text: Str) -> Bool {
 
 // Each of those who have `share` gets `amount`.
 pub data Payment { share: Share, amount: Money, is_rounded: Bool }
-pub data Payout { payments: List<Payment>, left_over: Money }
+pub data Payout { value: Value, payments: List<Payment>, left_over: Money }
 
 // No table says who takes the coins that don't divide, so they're left over, and given to nobody.
 pub fn pay_out(division: Division, value: Value) -> Payout {
+  claim result.value == value
   claim result.payments.map(payment => payment.share) == division.shares
   claim every payment in result.payments { payment.is_fair(division.denominator, value) }
 
@@ -47,7 +48,7 @@ pub fn pay_out(division: Division, value: Value) -> Payout {
   payments = division.shares.map(share => pay(share, division.denominator, value))
   proof shortfalls_add_up(payments, division.denominator, value)
   paid = payments.sum(payment => payment.amount * payment.share.count)
-  Payout { payments, left_over: value - paid }
+  Payout { value, payments, left_over: value - paid }
 }
 
 spec fn coins_paid(payments: [Payment]) -> Int {
