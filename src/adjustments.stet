@@ -50,22 +50,23 @@ pub fn adjust(rules: [Rule], family: [Member], base: Split) -> Adjustment? {
   taken = total(base.portions)
   if taken.compare(base.denominator) == 0 { return none }
 
-  chosen = choose(rules, family, base, is_above_one: taken.compare(base.denominator) > 0)
+  way = only_way_to_adjust(rules, family, base, is_above_one: taken.compare(base.denominator) > 0)
   prove every rule in rules {
     if is_offered(rule, rules, family, base) {
-      is_workable(rule, base) == is_workable(chosen.rule, base)
+      is_workable(rule, base) == is_workable(way.rule, base)
     }
   } by {
-    alike_rules_work_alike(chosen.rule, rule, family, base)
+    alike_rules_work_alike(way.rule, rule, family, base)
   }
 
-  split = if chosen.ruling is :surplus {
-    give_surplus(base, chosen)
+  rule = way.rule
+  split = if rule.ruling is :surplus {
+    give_surplus(base, way)
   } else {
-    in_lowest_terms(rescale(base, chosen.rule))
+    in_lowest_terms(rescale(base, rule))
   }
 
-  Adjustment { rule: chosen.rule, split }
+  Adjustment { rule, split }
 }
 
 // The rule is in the table, fits this family, and is for a total on this side of one.
@@ -204,7 +205,7 @@ pub spec fn wrongs_nobody(base: Split, adjusted: Split) -> Bool {
   }
 }
 
-fn choose(rules: [Rule], family: [Member], base: Split, is_above_one: Bool) -> Award {
+fn only_way_to_adjust(rules: [Rule], family: [Member], base: Split, is_above_one: Bool) -> Award {
   proved require is_above_one == (sum_of(base.portions) > base.denominator.value())
   claim if succeeds { rules.has(result.rule) and result.rule.is_met_by(family) }
   claim if succeeds { result.takers.all(taker => result.rule.is_about(taker.name)) }
@@ -216,9 +217,9 @@ fn choose(rules: [Rule], family: [Member], base: Split, is_above_one: Bool) -> A
     is_offered(result.rule, rules, family, base) and is_undisputed(rules, family, base)
   }
 
-  choices = ways_to_adjust(rules, family, base, is_above_one)
-  first = choices.first() else fail Referral.no_rule
-  if choices.get(1) is some(second) { fail Referral.disagreement(first.rule, second.rule) }
+  ways = ways_to_adjust(rules, family, base, is_above_one)
+  first = ways.first() else fail Referral.no_rule
+  if ways.get(1) is some(second) { fail Referral.disagreement(first.rule, second.rule) }
   proof one_way_is_undisputed(first.rule, rules, family, base)
   first
 }
@@ -296,8 +297,8 @@ pub fn is_rescaled(portion: Portion, rule: Rule) -> Bool {
   portion.holds_fraction() and portion.award.takers.any(taker => rule.is_about(taker.name))
 }
 
-// Those whom the rule doesn't name keep their fractions. Those whom it names share the rest, in
-// proportion to their parts.
+// Those whom the rule doesn't name keep their fractions. Those whom it names share what that
+// leaves, in proportion to their parts.
 fn rescale(base: Split, rule: Rule) -> Split {
   claim if succeeds { result.is_whole() and result.has_awards_of(base) }
   claim if succeeds { spares_others(rule, base, result) }
@@ -315,14 +316,14 @@ fn rescale(base: Split, rule: Rule) -> Split {
   }
 
   kept = total(base.portions.filter(portion => not is_rescaled(portion, rule)))
-  rest = base.denominator.checked_sub(kept) else fail Referral.leaves_nothing(rule)
-  if rest.is_zero() { fail Referral.leaves_nothing(rule) }
+  room = base.denominator.checked_sub(kept) else fail Referral.leaves_nothing(rule)
+  if room.is_zero() { fail Referral.leaves_nothing(rule) }
 
   asked = total(rescaled)
   portions = base.portions.map(portion => {
     Portion {
       ..portion,
-      parts: portion.parts.mul(if is_rescaled(portion, rule) { rest } else { asked }),
+      parts: portion.parts.mul(if is_rescaled(portion, rule) { room } else { asked }),
     }
   })
 
@@ -330,16 +331,16 @@ fn rescale(base: Split, rule: Rule) -> Split {
     base.portions,
     portions,
     portion => is_rescaled(portion, rule),
-    rest.value(),
+    room.value(),
     asked.value(),
   )
   prove sum_of(base.portions) == kept.value() + asked.value()
   prove every portion in base.portions {
     scale = portion.parts.value() * base.denominator.value()
-    if rest.value() < asked.value() {
-      scale * rest.value() <= scale * asked.value()
+    if room.value() < asked.value() {
+      scale * room.value() <= scale * asked.value()
     } else {
-      scale * rest.value() >= scale * asked.value()
+      scale * room.value() >= scale * asked.value()
     }
   }
 

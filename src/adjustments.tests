@@ -23,7 +23,7 @@ test "above one, the base rises to the total" {
     == "3 + 16 + 4 + 4 + 0 of 27 by A1"
 }
 
-test "below one, the rest returns to those whom the rule names" {
+test "below one, what's left returns to those whom the rule names" {
   expect adjusted(sample.rules, "daughter, mother") == "3 + 1 of 4 by A2"
   expect adjusted(sample.rules, "wife, daughter, mother") == "4 + 21 + 7 of 32 by A2"
 }

@@ -76,10 +76,16 @@ fn amounts_of(fixed: [Grant]) -> List<Ratio> {
 }
 
 // Tries each option in turn, and sees what one person would get by it.
-fn best_option(options: [Kind], choice: Grant, who: Size, fixed: [Grant], rest: [Grant]) -> Kind {
+fn best_option(
+  options: [Kind],
+  choice: Grant,
+  who: Size,
+  fixed: [Grant],
+  remainders: [Grant],
+) -> Kind {
   gains = options.map(kind => {
     if kind is :remainder {
-      return left_after(amounts_of(fixed)).times(rest[0].cuts[who])
+      return left_after(amounts_of(fixed)).times(remainders[0].cuts[who])
     }
 
     amounts_of([Grant { ..choice, kind }] + fixed)[0].times(choice.cuts[who])
@@ -100,11 +106,14 @@ fn model(all_rows: [Row], counts: [Int]) -> List<Ratio>? {
 
   given = grants(rows, heirs)
   var fixed = given.filter(grant => grant.kind is :twelfths(_) | :twelfths_of_rest(_) | :best_of(_))
-  var rest = given.filter(grant => grant.kind is :remainder)
-  if heirs.sum() == 0 or rest.size > 1 or given.any(grant => grant.kind is :refer) { return none }
+  var remainders = given.filter(grant => grant.kind is :remainder)
+  if heirs.sum() == 0 or remainders.size > 1 or given.any(grant => grant.kind is :refer) {
+    return none
+  }
+
   for who in 0..3 {
     if fixed.count(grant => grant.reaches(who)) > 1 { return none }
-    if heirs[who] > 0 and not (fixed + rest).any(grant => grant.reaches(who)) { return none }
+    if heirs[who] > 0 and not (fixed + remainders).any(grant => grant.reaches(who)) { return none }
   }
 
   if fixed.find_where(grant => grant.kind is :best_of(_)) is some(at) {
@@ -112,20 +121,20 @@ fn model(all_rows: [Row], counts: [Int]) -> List<Ratio>? {
     if fixed.any(grant => grant.kind is :best_of(_)) { return none }
     :best_of(options) = choice.kind else panic("it's a choice")
     who = [0, 1, 2].find_where(one => choice.reaches(one)) else panic("a grant has a taker")
-    if options.has(:remainder) and not rest.any(grant => grant.reaches(who)) { return none }
+    if options.has(:remainder) and not remainders.any(grant => grant.reaches(who)) { return none }
 
-    best = best_option(options, choice, who, fixed, rest)
+    best = best_option(options, choice, who, fixed, remainders)
     if best is not :remainder { fixed.push(Grant { ..choice, kind: best }) }
     if best is not :remainder and options.has(:remainder) {
       others = List.filled_by(3, one => if one == who { 0 } else { heirs[one] })
-      rest = grants(rows, others).filter(grant => grant.kind is :remainder)
+      remainders = grants(rows, others).filter(grant => grant.kind is :remainder)
     }
   }
 
   var amounts = amounts_of(fixed), shares = List.filled(5, nothing)
   left = one_minus(amounts)
-  if not rest.is_empty() { amounts.push(left_after(amounts)) }
-  if left.over < 0 or (left.over > 0 and rest.is_empty()) {
+  if not remainders.is_empty() { amounts.push(left_after(amounts)) }
+  if left.over < 0 or (left.over > 0 and remainders.is_empty()) {
     held = List.filled_by(fixed.size, at => at).filter(at => amounts[at] != nothing)
     holders = List.filled_by(3, who => if held.any(at => fixed[at].reaches(who)) { 1 } else { 0 })
     wanted: Kind = if left.over < 0 { :reduced } else { :increased }
@@ -136,11 +145,11 @@ fn model(all_rows: [Row], counts: [Int]) -> List<Ratio>? {
       shares[3 + claimants[0]] = left
     } else {
       [way] = ways else return none
-      amounts = try spread(left, fixed, amounts, way) + rest.map(_ => nothing)
+      amounts = try spread(left, fixed, amounts, way) + remainders.map(_ => nothing)
     }
   }
 
-  for at, grant in fixed + rest {
+  for at, grant in fixed + remainders {
     for who, cut in grant.cuts { shares[who] = shares[who].plus(amounts[at].times(cut)) }
   }
 

@@ -137,31 +137,31 @@ fn left_by(fractions: [Fraction]) -> (Nat, Nat) {
   (denominator.checked_sub(taken) else nat(0), denominator)
 }
 
-// If some portions are multiplied by one number and the rest by another, so are their sums.
+// If some portions are multiplied by one number and the others by another, so are their sums.
 pub proof fn sum_when_scaled(
   before: [Portion],
   after: [Portion],
-  is_chosen: fn(Portion) -> Bool,
-  chosen_by: Int,
+  is_picked: fn(Portion) -> Bool,
+  picked_by: Int,
   others_by: Int,
 ) {
   require before.size == after.size
   require every at, portion in before {
     after[at].parts.value()
-      == portion.parts.value() * if is_chosen(portion) { chosen_by } else { others_by }
+      == portion.parts.value() * if is_picked(portion) { picked_by } else { others_by }
   }
 
   claim sum_of(after)
-    == sum_of(before.filter(is_chosen)) * chosen_by
-      + sum_of(before.filter(portion => not is_chosen(portion))) * others_by
+    == sum_of(before.filter(is_picked)) * picked_by
+      + sum_of(before.filter(portion => not is_picked(portion))) * others_by
 
   if before.size > 0 {
     last = before.size - 1
-    sum_when_scaled(before[..last], after[..last], is_chosen, chosen_by, others_by)
+    sum_when_scaled(before[..last], after[..last], is_picked, picked_by, others_by)
     parts = before[last].parts.value()
     prove sum_of(after) == sum_of(after[..last]) + after[last].parts.value()
-    prove sum_of(before.filter(is_chosen))
-      == sum_of(before[..last].filter(is_chosen)) + if is_chosen(before[last]) { parts } else { 0 }
+    prove sum_of(before.filter(is_picked))
+      == sum_of(before[..last].filter(is_picked)) + if is_picked(before[last]) { parts } else { 0 }
   }
 }
 

@@ -38,7 +38,7 @@ pub type Ruling =
   | best_of(Options)  // The one named takes whichever is worth most.
   | reduced  // If the total is above one, their fractions shrink in proportion.
   | increased  // If it's below one, their fractions grow in proportion.
-  | surplus  // If it's below one, the rest goes to the one named, who is outside the family.
+  | surplus  // If it's below one, the one named, who is outside the family, takes what's left.
   | refer  // The teacher decides the case.
 
 // One of the shares that a choice lists. Each means what the ruling of that name does.

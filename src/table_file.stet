@@ -292,7 +292,7 @@ fn Reader.parse_when(self, text: Str) -> List<Condition> {
   })
 }
 
-// Returns the bound that a condition starts with, and the rest of it.
+// Returns the bound that a condition starts with, and the words after it.
 fn parse_bound(condition: Str) -> (Bound, Text) {
   words = condition.words().list()
   match words {

@@ -40,7 +40,7 @@ fn explain_rescaling(base: Split, adjustment: Adjustment) -> List<Entry> {
   Adjustment { rule, split } = adjustment
   asked = total(base.portions.filter(portion => is_rescaled(portion, rule)))
   given = total(split.portions.filter(portion => is_rescaled(portion, rule)))
-  rest: Text = if given == split.denominator {
+  room: Text = if given == split.denominator {
     "the estate"
   } else {
     "the other {split.fraction(given)}"
@@ -52,9 +52,9 @@ fn explain_rescaling(base: Split, adjustment: Adjustment) -> List<Entry> {
     change = if not is_rescaled(portion, rule) {
       "keeps {fraction}"
     } else if portion.parts == asked {
-      "{fraction} becomes all of {rest}"
+      "{fraction} becomes all of {room}"
     } else {
-      "{fraction} becomes {portion.parts}/{asked} of {rest}"
+      "{fraction} becomes {portion.parts}/{asked} of {room}"
     }
 
     written.push(Entry {

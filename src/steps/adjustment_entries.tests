@@ -36,7 +36,7 @@ test "an increase shows who keeps their fraction" {
   ]
 }
 
-test "an heir who is increased alone takes all of the rest" {
+test "an heir who is increased alone takes all that the others leave" {
   expect headlines("wife, daughter", :adjustment)
     .has("daughter: 1/2 becomes all of the other 7/8, or 7 parts")
 }
