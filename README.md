@@ -111,7 +111,7 @@ These hold for any table that has been read, and any family. The proofs cover th
 
 - **The whole estate.** A completed division adds up to exactly the whole estate, and its denominator is large enough for everyone to have whole parts. Fractions and parts are never rounded.
 - **Fractions and the remainder.** Each rule that fits the family and gives an heir something is followed, and rules that come to the same thing count once. A fraction, of the estate or of the rest, is exactly what its rule gives, unless an adjustment names those who hold it. The remainder is what the fractions leave.
-- **Choices.** Each listed option is valued as above, and the first of the greatest wins. Before any adjustment, the heir gets just what it's worth, and nothing by another listed option. A remainder that loses is shared by its rule's other heirs.
+- **Choices.** Each listed option's worth is found as above, and the first of the greatest wins. Before any adjustment, the heir gets just what it's worth, and nothing by another listed option. A remainder that loses is shared by its rule's other heirs.
 - **Each person's parts.** A fraction or the remainder is shared by its rule's weights, among all of the heirs whom that rule names, except an heir who chose a fraction in place of the remainder. Enlarging the denominator doesn't change what anyone gets.
 - **Exclusions.** Every exclusion comes from a rule of the table that fits the family, and none is missed, even in a case that's referred. In a completed division, someone who is excluded gets nothing, and every other relative is listed. This supposes that no surplus rule names a relative. Refusing such a table is only tested.
 - **Adjustments.** Every adjustment comes from a rule that fits the family. Only a total above one is reduced, and only a total below one is increased or has a surplus. Those whom the rule names keep their proportions to each other. Nobody gains by a reduction, loses by an increase, or has a fraction cut to nothing.

@@ -9,13 +9,18 @@ import ./parts {
 import ./rules { Member, Option }
 
 // `worth` is the fraction of the estate that the heir would get by it, before any adjustment.
-pub data Valued { option: Option, worth: Fraction }
+pub data Appraisal { option: Option, worth: Fraction }
 
 // `others` is how the estate would be split if the heir took no fraction, and `rest` is its rest.
-pub data Choice { award: Award, others: Split, rest: Fraction, options: List<Valued>, winner: Size }
-  where winner < options.size
+pub data Choice {
+  award: Award,
+  others: Split,
+  rest: Fraction,
+  options: List<Appraisal>,
+  winner: Size,
+} where winner < options.size
 
-pub fn Choice.best(self) -> read Valued { @options[@winner] }
+pub fn Choice.best(self) -> read Appraisal { @options[@winner] }
 
 // Returns none if nobody has a choice. A case with two has already been referred.
 pub fn choose(awards: [Award]) -> Choice? {
@@ -31,7 +36,7 @@ pub fn choose(awards: [Award]) -> Choice? {
   other_awards = awards.filter(one => one.ruling is not :best_of(_))
   others = find_base(other_awards)
   rest = rest_after(other_awards)
-  options = listed.map(option => value(option, award, others, rest))
+  options = listed.map(option => appraise(option, award, others, rest))
   Choice { award, others, rest, winner: first_greatest(options), options }
 }
 
@@ -40,14 +45,14 @@ pub spec fn Choice.other_awards(self) -> [Award] { @others.portions.map(portion 
 // Each listed option has its true worth, and the winner is the first of the greatest.
 pub spec fn Choice.is_fair(self) -> Bool {
   @award.ruling is :best_of(listed)
-    and @options.map(valued => valued.option) == listed
+    and @options.map(appraisal => appraisal.option) == listed
     and @others.is_exact()
     and @rest.is_ratio(@others.rest_parts(), @others.denominator.value())
     and is_first_greatest(@options, @winner)
-    and every valued in @options { valued.is_true(@award, @others, @rest) }
+    and every appraisal in @options { appraisal.is_true(@award, @others, @rest) }
 }
 
-spec fn Valued.is_true(self, choice: Award, others: Split, rest: Fraction) -> Bool {
+spec fn Appraisal.is_true(self, choice: Award, others: Split, rest: Fraction) -> Bool {
   match @option {
     :fixed(fraction) => @worth == fraction
     :of_rest(fraction) => @worth.is_product(fraction, rest)
@@ -66,17 +71,17 @@ spec fn is_own_part(worth: Fraction, choice: Award, portion: Portion, split: Spl
   )
 }
 
-spec fn is_first_greatest(options: [Valued], winner: Int) -> Bool {
-  0 <= winner < options.size and every at, valued in options {
+spec fn is_first_greatest(options: [Appraisal], winner: Int) -> Bool {
+  0 <= winner < options.size and every at, appraisal in options {
     if at < winner {
-      options[winner].worth.exceeds(valued.worth)
+      options[winner].worth.exceeds(appraisal.worth)
     } else {
-      not valued.worth.exceeds(options[winner].worth)
+      not appraisal.worth.exceeds(options[winner].worth)
     }
   }
 }
 
-fn value(option: Option, choice: Award, others: Split, rest: Fraction) -> Valued {
+fn appraise(option: Option, choice: Award, others: Split, rest: Fraction) -> Appraisal {
   claim result.option == option and result.is_true(choice, others, rest)
 
   worth = match option {
@@ -91,7 +96,7 @@ fn value(option: Option, choice: Award, others: Split, rest: Fraction) -> Valued
     }
   }
 
-  Valued { option, worth }
+  Appraisal { option, worth }
 }
 
 pub fn remainder_in(split: Split) -> read Portion {
@@ -104,7 +109,7 @@ pub fn own_takers(choice: Award, remainder: Award) -> List<Taker> {
   remainder.takers.filter(taker => choice.rule.is_about(taker.name))
 }
 
-fn first_greatest(options: [Valued]) -> Size {
+fn first_greatest(options: [Appraisal]) -> Size {
   proved require options.size > 0
   claim is_first_greatest(options, result)
 
@@ -134,7 +139,7 @@ pub fn Choice.base(self, heirs: [Member]) -> Split {
 
 // The heir gets just what the best option was said to be worth.
 pub spec fn Choice.is_paid_in(self, base: Split) -> Bool {
-  Valued { option, worth } = @options[@winner]
+  Appraisal { option, worth } = @options[@winner]
   any portion in base.portions {
     if option is :remainder {
       portion.award.ruling is :remainder and is_own_part(worth, @award, portion, base)
@@ -185,7 +190,7 @@ fn Choice.awards_with_fraction(self, heirs: [Member]) -> List<Award> {
   fractions + [remainder]
 }
 
-// A fraction of the rest that wins leaves the rest as it was when that option was valued.
+// A fraction of the rest that wins leaves the rest as it was when that option was appraised.
 proof fn winner_is_paid(choice: Choice, base: Split) {
   spec best = choice.options[choice.winner]
 

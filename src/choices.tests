@@ -7,8 +7,8 @@ fn chosen(text: Str, rows: [Str]) -> Text {
   rules = abc_rules([List.filled_by(rows.size, at => "{at} | {rows[at]} | always").join("\n")])
   family = family_of(text)
   choice = choose(assign(rules, family, family)) else return "no choice"
-  worths: List<Text> = choice.options.map(valued => {
-    if valued == choice.best() { "[{valued.worth}]" } else { "{valued.worth}" }
+  worths: List<Text> = choice.options.map(appraisal => {
+    if appraisal == choice.best() { "[{appraisal.worth}]" } else { "{appraisal.worth}" }
   })
 
   base = choice.base(family)

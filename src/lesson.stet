@@ -23,7 +23,7 @@ pub fn Step.number(self) -> Int { Int(self) + 1 }
 
 pub type Lesson {
   pub readonly family: List<Member>,
-  pub value: Value?,  // What the estate is worth, if the student has said.
+  pub value: Value?,  // The estate's value, if the student has entered one.
   working: Working,
 }
 

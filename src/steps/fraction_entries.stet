@@ -1,6 +1,6 @@
 // Writes out step 2: each award, how the rest is found, and how a choice is made.
 import ../awards { Award }
-import ../choices { Choice, Valued, own_takers, remainder_in }
+import ../choices { Appraisal, Choice, own_takers, remainder_in }
 import ../division { heads }
 import ../entries { Entry, cite, list_in_words }
 import ../exact { Fraction, nat }
@@ -45,7 +45,7 @@ pub fn explain_fractions(base: Split, choice: Choice?, family: [Member]) -> List
 
 // Only a choice among plain fractions can be made without finding the rest.
 fn needs_rest(choice: Choice) -> Bool {
-  choice.options.any(valued => valued.option is not :fixed(_))
+  choice.options.any(appraisal => appraisal.option is not :fixed(_))
 }
 
 // Returns none if the rest was shown for the choice, and the winner left it as it was.
@@ -101,9 +101,9 @@ fn explain_rest(subject: Str, rest: Fraction, base: Split) -> Entry {
 fn explain_choice(choice: Choice, family: [Member]) -> List<Entry> {
   best = choice.best()
   var written = List.filled_by(choice.options.size, at => explain_option(choice, at, family))
-  tied = choice.options.filter(valued => valued.worth == best.worth)
+  tied = choice.options.filter(appraisal => appraisal.worth == best.worth)
   if tied.size > 1 {
-    listed = list_in_words(tied.map(valued => in_words(valued.option.ruling())))
+    listed = list_in_words(tied.map(appraisal => in_words(appraisal.option.ruling())))
     written.push(Entry { subject: "Tie", finding: "{listed}, so the first listed wins" })
   }
 
@@ -119,7 +119,7 @@ fn explain_choice(choice: Choice, family: [Member]) -> List<Entry> {
 }
 
 fn explain_option(choice: Choice, at: Size, family: [Member]) -> Entry {
-  Valued { option, worth } = choice.options[at]
+  Appraisal { option, worth } = choice.options[at]
   subject = "{taker_names(choice.award)}, option {at + 1}"
   reasons: List<Text> = match option {
     :fixed(_) => return Entry { subject, finding: "{worth}" }

@@ -102,7 +102,7 @@ test "the grandfather's choice shows every option" {
   ]
 }
 
-test "the grandfather's options are valued, and the best one wins" {
+test "the grandfather's options are appraised, and the best one wins" {
   (others, worths, winner, tied) = each(
     ("full brother", "1/2 1/3 1/6", "the remainder", ""),
     ("2 full brother", "1/3 1/3 1/6", "the remainder", "the remainder and 1/3 of the rest"),
