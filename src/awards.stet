@@ -39,7 +39,7 @@ pub fn Award.includes(self, name: Str) -> Bool { @takers.any(taker => taker.name
 pub fn Award.is_from_choice(self) -> Bool { @rule.ruling is :best_of(_) }
 
 pub fn Award.plain_fraction(self) -> Fraction? {
-  if @ruling is :fixed(fraction) { fraction } else { none }
+  if @ruling is :plain(fraction) { fraction } else { none }
 }
 
 // Returns the award as a fraction of the estate, or none for the remainder.
@@ -51,7 +51,7 @@ pub fn Award.fraction(self, rest: Fraction) -> Fraction? {
 
 pub spec fn Award.comes_to(self, amount: Fraction?, rest: Fraction) -> Bool {
   match @ruling {
-    :fixed(fraction) => amount == fraction
+    :plain(fraction) => amount == fraction
     :of_rest(fraction) => amount is some(product) and product.is_product(fraction, rest)
     else => amount is none
   }

@@ -54,7 +54,7 @@ pub spec fn Choice.is_fair(self) -> Bool {
 
 spec fn Appraisal.is_true(self, choice: Award, others: Split, rest: Fraction) -> Bool {
   match @option {
-    :fixed(fraction) => @worth == fraction
+    :plain(fraction) => @worth == fraction
     :of_rest(fraction) => @worth.is_product(fraction, rest)
     :remainder => any portion in others.portions {
       portion.award.ruling is :remainder and is_own_part(@worth, choice, portion, others)
@@ -85,7 +85,7 @@ fn appraise(option: Option, choice: Award, others: Split, rest: Fraction) -> App
   claim result.option == option and result.is_true(choice, others, rest)
 
   worth = match option {
-    :fixed(fraction) => fraction
+    :plain(fraction) => fraction
     :of_rest(fraction) => fraction.mul(rest)
     :remainder => {
       Portion { award, parts } = remainder_in(others)

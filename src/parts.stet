@@ -34,7 +34,7 @@ pub spec fn plain_fractions(awards: [Award]) -> [Fraction] {
 pub spec fn Split.has_exact_fractions(self) -> Bool {
   every portion in @portions {
     match portion.award.ruling {
-      :fixed(fraction) => fraction.is_ratio(portion.parts.value(), @denominator.value())
+      :plain(fraction) => fraction.is_ratio(portion.parts.value(), @denominator.value())
       :of_rest(fraction) => fraction.is_ratio(portion.parts.value(), @rest_parts())
       else => true
     }
@@ -58,11 +58,11 @@ pub spec fn Split.remainder_parts(self) -> Int {
 }
 
 spec fn plain_parts(portion: Portion) -> Int {
-  if portion.award.ruling is :fixed(_) { portion.parts.value() } else { 0 }
+  if portion.award.ruling is :plain(_) { portion.parts.value() } else { 0 }
 }
 
 spec fn fraction_parts(portion: Portion) -> Int {
-  if portion.award.ruling is :fixed(_) | :of_rest(_) { portion.parts.value() } else { 0 }
+  if portion.award.ruling is :plain(_) | :of_rest(_) { portion.parts.value() } else { 0 }
 }
 
 pub spec fn Split.has_awards_of(self, other: Split) -> Bool {

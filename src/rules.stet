@@ -30,10 +30,11 @@ pub data Rule {
 // A relative whom a rule is about. One of weight 2 takes twice as much as one of weight 1.
 pub data Named { name: Text, weight: Count = 1 }
 
+// A "fixed fraction", in the code as on the screen, is any fraction, whether plain or of the rest.
 pub type Ruling =
   | excluded
-  | fixed(Fraction)  // Those named share this fraction of the estate.
-  | of_rest(Fraction)  // They share this fraction of what the plain, `fixed` fractions leave.
+  | plain(Fraction)  // Those named share this fraction of the estate.
+  | of_rest(Fraction)  // They share this fraction of what the plain fractions leave.
   | remainder  // They share what all of the fractions leave.
   | best_of(Options)  // The one named takes whichever is worth most.
   | reduced  // If the total is above one, their fractions shrink in proportion.
@@ -42,19 +43,19 @@ pub type Ruling =
   | refer  // The teacher decides the case.
 
 // One of the shares that a choice lists. Each means what the ruling of that name does.
-pub type Option = fixed(Fraction) | of_rest(Fraction) | remainder
+pub type Option = plain(Fraction) | of_rest(Fraction) | remainder
 pub type Options = List<Option> where it.size >= 2
 
 pub fn Option.ruling(self) -> Ruling {
   match self {
-    :fixed(fraction) => :fixed(fraction)
+    :plain(fraction) => :plain(fraction)
     :of_rest(fraction) => :of_rest(fraction)
     :remainder => :remainder
   }
 }
 
 // A relative may have just one ruling of these kinds.
-pub fn Ruling.is_fraction(self) -> Bool { self is :fixed(_) | :of_rest(_) | :best_of(_) }
+pub fn Ruling.is_fraction(self) -> Bool { self is :plain(_) | :of_rest(_) | :best_of(_) }
 
 pub fn Ruling.is_share(self) -> Bool { @is_fraction() or self is :remainder }
 

@@ -218,7 +218,7 @@ fn parse_share(text: Str) -> Option? {
     return :of_rest(try parse_fraction(fraction))
   }
 
-  :fixed(try parse_fraction(text))
+  :plain(try parse_fraction(text))
 }
 
 fn parse_fraction(text: Str) -> Fraction? {

@@ -37,7 +37,7 @@ test "a rule keeps the teacher's words" {
   expect read_rule("F1 | Wife | 1/8 | child | page 12") == Rule {
     id: "F1",
     named: [Named { name: "wife" }],
-    ruling: :fixed(Fraction.new(nat(1), nat(8))),
+    ruling: :plain(Fraction.new(nat(1), nat(8))),
     conditions: [Condition { names: ["son", "daughter"], bound: :at_least(1) }],
     wording: Wording { who: "Wife", ruling: "1/8", condition: "child", source: "page 12" },
   }
@@ -111,7 +111,7 @@ test "a choice lists its options in order" {
   third = Fraction.new(nat(1), nat(3))
   rule = read_rule("G | Son | best of remainder,2/6 of the rest , 1/3 | always")
   expect rule.named == [Named { name: "son" }]
-  expect rule.ruling == :best_of([:remainder, :of_rest(third), :fixed(third)])
+  expect rule.ruling == :best_of([:remainder, :of_rest(third), :plain(third)])
 }
 
 test "a choice needs two or more different shares" {

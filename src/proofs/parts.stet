@@ -153,7 +153,7 @@ pub proof fn remainder_is_not_plain(awards: [Award]) {
 }
 
 pub proof fn one_more_award(awards: [Award], added: Award) {
-  claim if added.ruling is :fixed(fraction) {
+  claim if added.ruling is :plain(fraction) {
     plain_fractions(awards + [added]) == plain_fractions(awards) + [fraction]
   } else {
     plain_fractions(awards + [added]) == plain_fractions(awards)

@@ -17,7 +17,7 @@ pub fn explain_fractions(base: Split, choice: Choice?, family: [Member]) -> List
 
   // A fraction that won a choice is left out of these, since it's written with the choice.
   awards = base.awards()
-  plain = awards.filter(award => award.ruling is :fixed(_) and not award.is_from_choice())
+  plain = awards.filter(award => award.ruling is :plain(_) and not award.is_from_choice())
   drawing = awards.filter(award => award.ruling is :of_rest(_) and not award.is_from_choice())
 
   // Each amount comes after those that it depends on.
@@ -45,14 +45,14 @@ pub fn explain_fractions(base: Split, choice: Choice?, family: [Member]) -> List
 
 // Only a choice among plain fractions can be made without finding the rest.
 fn needs_rest(choice: Choice) -> Bool {
-  choice.options.any(appraisal => appraisal.option is not :fixed(_))
+  choice.options.any(appraisal => appraisal.option is not :plain(_))
 }
 
 // Returns none if the rest was shown for the choice, and the winner left it as it was.
 fn heading_of_final_rest(choice: Choice?) -> Str? {
   made = choice else return "The rest"
   if not needs_rest(made) { return "The rest" }
-  if made.best().option is :fixed(_) { "The rest after the choice" } else { none }
+  if made.best().option is :plain(_) { "The rest after the choice" } else { none }
 }
 
 fn explain_award(award: Award, family: [Member]) -> Entry {
@@ -84,7 +84,7 @@ fn sharing(award: Award) -> Text {
 }
 
 fn explain_rest(subject: Str, rest: Fraction, base: Split) -> Entry {
-  plain = base.portions.filter(portion => portion.award.ruling is :fixed(_))
+  plain = base.portions.filter(portion => portion.award.ruling is :plain(_))
   terms = plain.map(portion => in_words(portion.award.ruling))
   cited = by_rules(plain.map(portion => portion.award))
   reason: Text = if plain.is_empty() {
@@ -122,7 +122,7 @@ fn explain_option(choice: Choice, at: Size, family: [Member]) -> Entry {
   Appraisal { option, worth } = choice.options[at]
   subject = "{taker_names(choice.award)}, option {at + 1}"
   reasons: List<Text> = match option {
-    :fixed(_) => return Entry { subject, finding: "{worth}" }
+    :plain(_) => return Entry { subject, finding: "{worth}" }
     :of_rest(fraction) => ["{product(fraction, choice.rest)}."]
     :remainder => explain_own_part(choice, family)
   }
@@ -159,7 +159,7 @@ fn fraction_of_rest(award: Award) -> Fraction {
 
 fn in_words(ruling: Ruling) -> Text {
   match ruling {
-    :fixed(fraction) => "{fraction}"
+    :plain(fraction) => "{fraction}"
     :of_rest(fraction) => "{fraction} of the rest"
     else => "the remainder"
   }
