@@ -1,6 +1,10 @@
 // Cleans a table's text before it's read: where its lines end, and which characters count.
 import unicode
 
+// These are the two joiners. They're invisible, but they change the shapes of letters beside them.
+const zero_width_non_joiner: Char = '\u{200c}'
+const zero_width_joiner: Char = '\u{200d}'
+
 // `Str.lines` knows only LF and CR LF. After any other ending, a comment would hide the next rule.
 pub fn split_lines(text: Str) -> List<Str> {
   text.lines().flat_map(
@@ -12,39 +16,54 @@ pub fn split_lines(text: Str) -> List<Str> {
 }
 
 // A table means what the teacher sees, so marks such as those for the direction of text are
-// dropped. A joiner stays where it can shape a word.
+// dropped.
 pub fn without_invisible_marks(line: Str) -> Text {
   chars = line.char_list()
-  var visible = ""
+  var kept = ""
   for at, c in chars {
-    if not unicode.is_default_ignorable(c) or shapes_word(chars[..at], c, chars[at + 1..]) {
-      visible.push_char(c)
-    }
+    if is_visible(c) or is_kept_joiner(chars[..at], c, chars[at + 1..]) { kept.push_char(c) }
   }
 
-  visible
+  kept
 }
 
-// Persian has joiners inside words, and Malayalam's older encoding ends words with U+200D.
-fn shapes_word(before: [Char], c: Char, after: [Char]) -> Bool {
-  if not (c is '\u{200c}' | '\u{200d}' and can_join(before.last())) { return false }
-  can_join(after.first()) or (c == '\u{200d}' and is_end_of_non_ascii_word(before, after))
+// Persian has joiners inside words, and Malayalam's older encoding ends words with one.
+fn is_kept_joiner(before: [Char], c: Char, after: [Char]) -> Bool {
+  if c == zero_width_non_joiner { return is_inside_word(before, after) }
+  c == zero_width_joiner and (is_inside_word(before, after) or is_at_end_of_word(before, after))
 }
 
-// A word's last letter may have marks after it, and an invisible character doesn't end a word.
-fn is_end_of_non_ascii_word(before: [Char], after: [Char]) -> Bool {
-  next = after.first_where(c => not unicode.is_default_ignorable(c)) else ' '
-  if unicode.is_letter(next) or unicode.is_digit(next) or is_combining_mark(next) { return false }
-  last = before.last_where(c => not (is_combining_mark(c) or unicode.is_default_ignorable(c)))
-  last is some(c) and unicode.is_letter(c) and Int(c) > 0x7f
+fn is_inside_word(before: [Char], after: [Char]) -> Bool {
+  is_joinable(before.last()) and is_joinable(after.first())
 }
+
+// In this order, a long run of joiners or marks isn't searched again for each joiner in it.
+fn is_at_end_of_word(before: [Char], after: [Char]) -> Bool {
+  is_joinable(before.last()) and not continues_word(after) and ends_in_joinable_letter(before)
+}
+
+// An invisible character doesn't end a word.
+fn continues_word(chars: [Char]) -> Bool {
+  next = chars.first_where(is_visible) else return false
+  unicode.is_letter(next) or unicode.is_digit(next) or is_combining_mark(next)
+}
+
+// The letter may have marks after it.
+fn ends_in_joinable_letter(chars: [Char]) -> Bool {
+  last = chars.last_where(c => is_visible(c) and not is_combining_mark(c)) else return false
+  unicode.is_letter(last) and is_joinable(last)
+}
+
+// A joiner can only join a visible part of a word, and never one that's in ASCII.
+fn is_joinable(neighbor: Char?) -> Bool {
+  c = neighbor else return false
+  is_ascii = c.utf8_size() == 1
+  not (is_ascii or c.is_space() or unicode.is_punctuation_or_symbol(c)) and is_visible(c)
+}
+
+// A control character is visible, since the screen shows it as "?".
+fn is_visible(c: Char) -> Bool { not unicode.is_default_ignorable(c) }
 
 fn is_combining_mark(c: Char) -> Bool {
   unicode.category(c) is :nonspacing_mark | :spacing_mark | :enclosing_mark
-}
-
-fn can_join(neighbor: Char?) -> Bool {
-  neighbor is some(c)
-    and Int(c) > 0x7f
-    and not (c.is_space() or unicode.is_punctuation_or_symbol(c) or unicode.is_default_ignorable(c))
 }
