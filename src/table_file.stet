@@ -34,7 +34,7 @@ type Reader {
 pub fn parse(text: Str) -> RuleTable {
   var reader = Reader { names: Vocabulary.new() }, mistakes = List<(Int, Text)>()
 
-  for row in split_rows(text).sorted_by(row => row.reading_order()) {
+  for row in split_rows(text, edit mistakes).sorted_by(row => row.reading_order()) {
     reader.read_row(row) catch e { mistakes.push((row.line_number, e.message)) }
   }
 
@@ -56,14 +56,22 @@ pub fn parse(text: Str) -> RuleTable {
   }
 }
 
-fn split_rows(text: Str) -> List<Row> {
+// Only # starts a comment. A line that starts with // is meant as one too, but as a row it would
+// have the slashes in its label, and its rule would apply. So it's added to the mistakes.
+fn split_rows(text: Str, edit mistakes: List<(Int, Text)>) -> List<Row> {
   var rows = List<Row>()
   for index, line in split_lines(text) {
+    line_number = index + 1
     visible = without_invisible_marks(line)
     content = unicode.trim(visible)
     if content.is_empty() or content.starts_with("#") { continue }
+    if content.starts_with("//") {
+      mistakes.push((line_number, "a comment starts with #, not with //"))
+      continue
+    }
+
     cells = content.split('|').map(cell => unicode.words(cell).join(" "))
-    rows.push(Row { line_number: index + 1, cells })
+    rows.push(Row { line_number, cells })
   }
 
   rows
@@ -80,9 +88,6 @@ fn Row.reading_order(self) -> Int {
 
 fn Reader.read_row(edit self, row: Row) {
   match row.cells {
-    [first, ..] if first.starts_with("//") => fail Mistake {
-      message: "a comment starts with #, not with //",
-    }
     ["title", title] => {
       if @title is not none { fail Mistake { message: "the table already has a title" } }
       @title = title
