@@ -60,13 +60,7 @@ pub spec fn Award.comes_to(self, amount: Fraction?, rest: Fraction) -> Bool {
 // `heirs` are those of the family who aren't excluded.
 pub fn assign(rules: [Rule], family: [Member], heirs: [Member]) -> List<Award> {
   // Every award comes from a rule that fits, and is shared as that rule says.
-  claim if succeeds {
-    every award in result { is_founded(award, rules, family, heirs) }
-  }
-
-  claim if succeeds {
-    every award in result { award.rule.ruling.is_share() }
-  }
+  claim if succeeds { are_founded_shares(result, rules, family, heirs) }
 
   // No heir is left out.
   claim if succeeds {
@@ -89,7 +83,7 @@ pub fn assign(rules: [Rule], family: [Member], heirs: [Member]) -> List<Award> {
   }
 
   awards = fitting.filter(award => award.ruling.is_share())
-  prove every award in awards { is_founded(award, rules, family, heirs) }
+  prove are_founded_shares(awards, rules, family, heirs)
   prove follows_each_rule(awards, rules, family, heirs)
   prove every award in awards { applies(award.rule, family, heirs) } by {
     prove is_named_heir(award.takers[0], award.rule, heirs)
@@ -260,6 +254,18 @@ pub spec fn follows_each_rule(
     if rule.ruling.is_share() and applies(rule, family, heirs) {
       any award in awards { agree(award.rule, rule, heirs) }
     }
+  }
+}
+
+// Each is a fraction, a choice or the remainder, just as a rule that fits gives it.
+pub spec fn are_founded_shares(
+  awards: [Award],
+  rules: [Rule],
+  family: [Member],
+  heirs: [Member],
+) -> Bool {
+  every award in awards {
+    is_founded(award, rules, family, heirs) and award.ruling.is_share()
   }
 }
 

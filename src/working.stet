@@ -145,9 +145,8 @@ spec fn is_base_for(base: Split, choice: Choice?, rules: [Rule], family: [Member
 }
 
 spec fn is_assignment(assigned: [Award], rules: [Rule], family: [Member], heirs: [Member]) -> Bool {
-  awards.follows_each_rule(assigned, rules, family, heirs) and every award in assigned {
-    award.rule.ruling.is_share() and awards.is_founded(award, rules, family, heirs)
-  }
+  awards.follows_each_rule(assigned, rules, family, heirs)
+    and awards.are_founded_shares(assigned, rules, family, heirs)
 }
 
 // Whatever the heir takes is the best option, or else a remainder that the choice doesn't list.

@@ -146,9 +146,7 @@ proof fn awards_reach_those_provided_for(
   heirs: [Member],
 ) {
   require follows_each_rule(awards, rules, family, heirs)
-  require every award in awards {
-    is_founded(award, rules, family, heirs) and award.rule.ruling.is_share()
-  }
+  require are_founded_shares(awards, rules, family, heirs)
 
   claim every heir in heirs {
     awards.any(award => award.includes(heir.name)) == provides_for(heir.name, rules, family)

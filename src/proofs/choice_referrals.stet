@@ -19,9 +19,7 @@ proof fn takers_are_shared_as_heirs_are(
   family: [Member],
   heirs: [Member],
 ) {
-  require every award in awards {
-    is_founded(award, rules, family, heirs) and award.rule.ruling.is_share()
-  }
+  require are_founded_shares(awards, rules, family, heirs)
 
   claim every a in awards {
     every b in awards {
@@ -43,11 +41,8 @@ proof fn fault_is_true(
 ) {
   require is_fault_in(awards, referral), none_overlap(awards, heirs)
   require follows_each_rule(awards, rules, family, heirs)
-  require every award in awards {
-    is_founded(award, rules, family, heirs)
-      and award.rule.ruling.is_share()
-      and applies(award.rule, family, heirs)
-  }
+  require are_founded_shares(awards, rules, family, heirs)
+  require every award in awards { applies(award.rule, family, heirs) }
 
   claim referral.is_true(rules, family, heirs) and not can_choose(rules, family, heirs)
 
@@ -57,9 +52,7 @@ proof fn fault_is_true(
 proof fn choices_can_be_made(awards: [Award], rules: [Rule], family: [Member], heirs: [Member]) {
   require has_sound_choice(awards), none_overlap(awards, heirs)
   require follows_each_rule(awards, rules, family, heirs)
-  require every award in awards {
-    is_founded(award, rules, family, heirs) and award.rule.ruling.is_share()
-  }
+  require are_founded_shares(awards, rules, family, heirs)
 
   claim can_choose(rules, family, heirs) and has_no_rivals(awards)
 

@@ -93,9 +93,7 @@ proof fn award_is_sound(
   heirs: [Member],
 ) {
   require has_origin(award, choice, assigned, heirs), is_choice_in(assigned, choice)
-  require every one in assigned {
-    awards.is_founded(one, rules, family, heirs) and one.rule.ruling.is_share()
-  }
+  require awards.are_founded_shares(assigned, rules, family, heirs)
 
   claim is_sound(award, rules, family, heirs)
   claim is_no_other_option(award, choice)
@@ -131,9 +129,7 @@ proof fn choice_keeps_heirs(
   heirs: [Member],
 ) {
   require is_choice_in(assigned, choice), choice.leads_to(given, heirs)
-  require every award in assigned {
-    awards.is_founded(award, rules, family, heirs) and award.rule.ruling.is_share()
-  }
+  require awards.are_founded_shares(assigned, rules, family, heirs)
 
   require every heir in heirs {
     any award in assigned { award.includes(heir.name) }
