@@ -70,7 +70,7 @@ pub fn assign(rules: [Rule], family: [Member], heirs: [Member]) -> List<Award> {
   // Every rule that gives something is followed, and just once.
   claim if succeeds { follows_each_rule(result, rules, family, heirs) }
 
-  claim if succeeds { has_no_rivals(result) and has_sound_choice(result) }
+  claim if succeeds { has_no_rivals(result) and has_no_choice_to_refer(result) }
 
   // The case is referred exactly when the table doesn't settle it, and for a true reason.
   claim succeeds == is_settled(rules, family, heirs)
@@ -135,7 +135,7 @@ pub spec fn has_no_rivals(awards: [Award]) -> Bool {
 }
 
 // There's one choice at most, and if it lists the remainder, its heir has a part in that.
-pub spec fn has_sound_choice(awards: [Award]) -> Bool {
+pub spec fn has_no_choice_to_refer(awards: [Award]) -> Bool {
   every a in awards {
     not is_stranded(a, awards) and every b in awards {
       if a.ruling is :best_of(_) and b.ruling is :best_of(_) { a == b }
@@ -150,7 +150,7 @@ spec fn is_stranded(choice: Award, awards: [Award]) -> Bool {
 }
 
 fn check_choices(awards: [Award]) {
-  claim if succeeds { has_sound_choice(awards) }
+  claim if succeeds { has_no_choice_to_refer(awards) }
   claim if fails Referral(referral) { is_fault_in(awards, referral) }
 
   choices = awards.filter(award => award.ruling is :best_of(_))

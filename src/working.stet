@@ -92,14 +92,16 @@ pub fn work_out(rules: [Rule], family: [Member]) -> Working {
   choice = choices.choose(assigned)
   base = choice?.base(heirs) else parts.find_base(assigned)
   spec given = base.portions.map(portion => portion.award)
-  prove if choice is some(made) { is_made_soundly(made, given, rules, family, heirs) } by {
+  prove if choice is some(made) {
+    keeps_heirs_and_drops_losers(made, given, rules, family, heirs)
+  } by {
     if choice is some(made) {
       choice_comes_last(made, assigned, rules, family, heirs)
       choice_keeps_heirs(made, assigned, given, rules, family, heirs)
     }
   }
 
-  prove every award in given { is_sound(award, rules, family, heirs) }
+  prove every award in given { is_final_award_to_heirs(award, rules, family, heirs) }
   prove every heir in heirs {
     base.portions.any(portion => portion.award.includes(heir.name))
   }

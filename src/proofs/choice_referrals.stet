@@ -50,7 +50,7 @@ proof fn fault_is_true(
 }
 
 proof fn choices_can_be_made(awards: [Award], rules: [Rule], family: [Member], heirs: [Member]) {
-  require has_sound_choice(awards), none_overlap(awards, heirs)
+  require has_no_choice_to_refer(awards), none_overlap(awards, heirs)
   require follows_each_rule(awards, rules, family, heirs)
   require are_founded_shares(awards, rules, family, heirs)
 

@@ -1,7 +1,13 @@
 // Why making a choice keeps what's known of the awards.
 part of working
 
-spec fn is_sound(award: Award, rules: [Rule], family: [Member], heirs: [Member]) -> Bool {
+// It comes from a rule that fits, has no choice left to make, and goes only to heirs.
+spec fn is_final_award_to_heirs(
+  award: Award,
+  rules: [Rule],
+  family: [Member],
+  heirs: [Member],
+) -> Bool {
   rules.has(award.rule)
     and award.rule.is_met_by(family)
     and award.ruling is not :best_of(_)
@@ -10,7 +16,9 @@ spec fn is_sound(award: Award, rules: [Rule], family: [Member], heirs: [Member])
     }
 }
 
-spec fn is_made_soundly(
+// The awards that the choice started from follow the rules. Once it's made, every heir still has an
+// award, each award is final, and no option that lost is given.
+spec fn keeps_heirs_and_drops_losers(
   choice: Choice,
   given: [Award],
   rules: [Rule],
@@ -24,13 +32,13 @@ spec fn is_made_soundly(
   is_complete
     and is_assignment(choice.other_awards() + [choice.award], rules, family, heirs)
     and every award in given {
-      is_sound(award, rules, family, heirs) and is_no_other_option(award, choice)
+      is_final_award_to_heirs(award, rules, family, heirs) and is_no_other_option(award, choice)
     }
 }
 
 spec fn is_choice_in(assigned: [Award], choice: Choice) -> Bool {
   awards.has_no_rivals(assigned)
-    and awards.has_sound_choice(assigned)
+    and awards.has_no_choice_to_refer(assigned)
     and assigned.has(choice.award)
     and choice.award.ruling is :best_of(_)
     and (choice.options[choice.winner].option is not :remainder
@@ -84,7 +92,7 @@ proof fn awards_have_origins(choice: Choice, assigned: [Award], given: [Award], 
   claim every award in given { has_origin(award, choice, assigned, heirs) }
 }
 
-proof fn award_is_sound(
+proof fn award_is_final(
   award: Award,
   choice: Choice,
   assigned: [Award],
@@ -95,7 +103,7 @@ proof fn award_is_sound(
   require has_origin(award, choice, assigned, heirs), is_choice_in(assigned, choice)
   require awards.are_founded_shares(assigned, rules, family, heirs)
 
-  claim is_sound(award, rules, family, heirs)
+  claim is_final_award_to_heirs(award, rules, family, heirs)
   claim is_no_other_option(award, choice)
 }
 
@@ -146,9 +154,9 @@ proof fn choice_keeps_heirs(
   }
 
   claim every award in given {
-    is_sound(award, rules, family, heirs) and is_no_other_option(award, choice)
+    is_final_award_to_heirs(award, rules, family, heirs) and is_no_other_option(award, choice)
   } by {
-    award_is_sound(award, choice, assigned, rules, family, heirs)
+    award_is_final(award, choice, assigned, rules, family, heirs)
   }
 
   awards.takers_are_those_named(choice.award.takers, choice.award.rule, heirs)
@@ -157,6 +165,9 @@ proof fn choice_keeps_heirs(
 
 proof fn takers_are_in_family(base: Split, rules: [Rule], family: [Member], heirs: [Member]) {
   require every heir in heirs { family.has(heir) }
-  require every portion in base.portions { is_sound(portion.award, rules, family, heirs) }
+  require every portion in base.portions {
+    is_final_award_to_heirs(portion.award, rules, family, heirs)
+  }
+
   claim adjustments.is_within_family(base, family)
 }
