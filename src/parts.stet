@@ -31,7 +31,7 @@ pub spec fn plain_fractions(awards: [Award]) -> [Fraction] {
 }
 
 // Each fraction is exactly what its ruling says, of the estate or of the rest.
-pub spec fn Split.has_exact_fractions(self) -> Bool {
+spec fn Split.has_exact_fractions(self) -> Bool {
   every portion in @portions {
     match portion.award.ruling {
       :plain(fraction) => fraction.is_ratio(portion.parts.value(), @denominator.value())

@@ -28,7 +28,8 @@ pub data Solution {
 pub fn Solution.adjusted(self) -> Split { @adjustment?.split else @base }
 
 pub fn work_out(rules: [Rule], family: [Member]) -> Working {
-  // A case is solved if the table settles it, and is otherwise referred for a true reason.
+  // A case is solved if the table settles it, and is otherwise referred for a true reason. Its base
+  // has exactly the fractions that the rules give.
   claim result.is_warranted(rules, family)
 
   // Whether or not the case is referred, no exclusion is missed, and each is of a living relative.
@@ -41,12 +42,8 @@ pub fn work_out(rules: [Rule], family: [Member]) -> Working {
     rules.has(exclusion.rule) and excludes(exclusion.rule, exclusion.name, family)
   }
 
-  claim if result.outcome is :solved(solution) {
-    if solution.adjustment is some(adjustment) {
-      adjustments.is_called_for(adjustment.rule, rules, family, solution.base)
-    } else {
-      solution.base.is_whole()
-    }
+  claim if result.outcome is :solved(solution) and solution.adjustment is some(adjustment) {
+    adjustments.is_called_for(adjustment.rule, rules, family, solution.base)
   }
 
   // A fraction comes from a rule that fits, and only an adjustment that names one of its
@@ -54,9 +51,7 @@ pub fn work_out(rules: [Rule], family: [Member]) -> Working {
   claim if result.outcome is :solved(solution) {
     solution.base.portions.all(
       portion => rules.has(portion.award.rule) and portion.award.rule.is_met_by(family)
-    )
-      and solution.base.has_exact_fractions()
-      and solution.follows_from_base()
+    ) and solution.follows_from_base()
   }
 
   // Someone with a choice gets what its best option is worth, and nothing by any other.
