@@ -9,8 +9,6 @@ part proofs/awards, proofs/choice_referrals
 pub data Award { rule: Rule, ruling: Ruling, takers: List<Taker> } where takers.size > 0
 pub data Taker { name: Text, count: Count, weight: Count }
 
-pub spec fn Taker.holder(self) -> Member { Member { name: @name, count: @count } }
-
 // Why the teacher has to say who takes what.
 pub type Referral =
   | no_heirs
@@ -35,6 +33,10 @@ pub fn Award.among(heirs: [Member], rule: Rule) -> Award? {
 
 pub fn Award.includes(self, name: Str) -> Bool { @takers.any(taker => taker.name == name) }
 
+fn Award.includes_all(self, other: Award) -> Bool {
+  other.takers.all(taker => @includes(taker.name))
+}
+
 // This stays true once the choice is made, when `ruling` no longer shows that there was one.
 pub fn Award.is_from_choice(self) -> Bool { @rule.ruling is :best_of(_) }
 
@@ -47,14 +49,6 @@ pub fn Award.fraction(self, rest: Fraction) -> Fraction? {
   claim @comes_to(result, rest)
 
   if @ruling is :of_rest(fraction) { fraction.mul(rest) } else { @plain_fraction() }
-}
-
-pub spec fn Award.comes_to(self, amount: Fraction?, rest: Fraction) -> Bool {
-  match @ruling {
-    :plain(fraction) => amount == fraction
-    :of_rest(fraction) => amount is some(product) and product.is_product(fraction, rest)
-    else => amount is none
-  }
 }
 
 // `heirs` are those of the family who aren't excluded.
@@ -128,6 +122,97 @@ fn compete(a: Award, b: Award) -> Bool {
   b.ruling.is_fraction() and a.takers.any(taker => b.includes(taker.name))
 }
 
+fn check_choices(awards: [Award]) {
+  claim if succeeds { has_no_choice_to_refer(awards) }
+  claim if fails Referral(referral) { is_fault_in(awards, referral) }
+
+  choices = awards.filter(award => award.ruling is :best_of(_))
+  choice = choices.first() else return
+  if choices.get(1) is some(second) { fail Referral.two_choices(choice.rule, second.rule) }
+
+  has_part = awards.any(award => award.ruling is :remainder and award.includes_all(choice))
+  if choice.ruling.lists_remainder() and not has_part { fail Referral.no_remainder(choice.rule) }
+}
+
+// Returns an award for each rule that fits the family and names one of `heirs`. Where several
+// rules come to the same thing, only the first is kept.
+pub fn distinct_awards(rules: [Rule], family: [Member], heirs: [Member]) -> List<Award> {
+  claim every award in result { is_founded(award, rules, family, heirs) }
+  claim every rule in rules {
+    if applies(rule, family, heirs) {
+      any award in result { agree(award.rule, rule, heirs) }
+    }
+  }
+
+  claim all_differ(result, heirs)
+  claim every award in result { applies(award.rule, family, heirs) }
+
+  var awards = List<Award>()
+  for at, rule in rules {
+    invariant every award in awards {
+      is_founded(award, rules, family, heirs) and is_in_lowest_terms(award.takers)
+    }
+
+    invariant every done in rules[..at] {
+      if applies(done, family, heirs) {
+        any award in awards { agree(award.rule, done, heirs) }
+      }
+    }
+
+    takers = takers_among(heirs, rule)
+    if takers.is_empty() or not rule.fits(family) { continue }
+    prove every award in awards {
+      (award.takers == takers) == share_alike(award.rule, rule, heirs)
+    } by {
+      equal_takers_share_alike(award.takers, award.rule, rule, heirs)
+      alike_rules_have_equal_takers(award.takers, takers, award.rule, rule, heirs)
+    }
+
+    if awards.any(award => award.ruling == rule.ruling and award.takers == takers) { continue }
+    awards.push(Award { rule, ruling: rule.ruling, takers })
+  }
+
+  awards
+}
+
+// Weights are put in their lowest terms, so sons count double only beside a daughter.
+fn takers_among(heirs: [Member], rule: Rule) -> List<Taker> {
+  claim are_takers_of(result, rule, heirs) and is_in_lowest_terms(result)
+
+  var takers = List<Taker>(), factor = 0
+  for at, heir in heirs {
+    invariant takers.map(taker => taker.holder())
+      == heirs[..at].filter(done => rule.is_about(done.name))
+    invariant every taker in takers {
+      taker.weight == rule.weight_of(taker.name) and divides(factor, taker.weight)
+    }
+
+    invariant every common: Count {
+      if divides_weights(common, takers) { divides(common, factor) }
+    }
+
+    named = rule.named.first_where(one => one.name == heir.name) else continue
+    takers.push(Taker { name: heir.name, count: heir.count, weight: named.weight })
+    factor = factor.gcd(named.weight)
+  }
+
+  lowest = takers.map(taker => Taker { ..taker, weight: taker.weight / factor })
+  proof no_factor_is_left(takers, lowest, factor)
+  lowest
+}
+
+// The spec functions below define the terms that the claims use. They never run.
+
+pub spec fn Taker.holder(self) -> Member { Member { name: @name, count: @count } }
+
+pub spec fn Award.comes_to(self, amount: Fraction?, rest: Fraction) -> Bool {
+  match @ruling {
+    :plain(fraction) => amount == fraction
+    :of_rest(fraction) => amount is some(product) and product.is_product(fraction, rest)
+    else => amount is none
+  }
+}
+
 pub spec fn has_no_rivals(awards: [Award]) -> Bool {
   every a in awards {
     every b in awards { a == b or not compete(a, b) }
@@ -147,22 +232,6 @@ spec fn is_stranded(choice: Award, awards: [Award]) -> Bool {
   choice.ruling.lists_remainder() and every award in awards {
     not (award.ruling is :remainder and award.includes_all(choice))
   }
-}
-
-fn check_choices(awards: [Award]) {
-  claim if succeeds { has_no_choice_to_refer(awards) }
-  claim if fails Referral(referral) { is_fault_in(awards, referral) }
-
-  choices = awards.filter(award => award.ruling is :best_of(_))
-  choice = choices.first() else return
-  if choices.get(1) is some(second) { fail Referral.two_choices(choice.rule, second.rule) }
-
-  has_part = awards.any(award => award.ruling is :remainder and award.includes_all(choice))
-  if choice.ruling.lists_remainder() and not has_part { fail Referral.no_remainder(choice.rule) }
-}
-
-fn Award.includes_all(self, other: Award) -> Bool {
-  other.takers.all(taker => @includes(taker.name))
 }
 
 // There's an heir, no rule reserves the case, no two disagree, each heir is given something, and
@@ -309,75 +378,8 @@ spec fn share_alike(a: Rule, b: Rule, heirs: [Member]) -> Bool {
   }
 }
 
-// Returns an award for each rule that fits the family and names one of `heirs`. Where several
-// rules come to the same thing, only the first is kept.
-pub fn distinct_awards(rules: [Rule], family: [Member], heirs: [Member]) -> List<Award> {
-  claim every award in result { is_founded(award, rules, family, heirs) }
-  claim every rule in rules {
-    if applies(rule, family, heirs) {
-      any award in result { agree(award.rule, rule, heirs) }
-    }
-  }
-
-  claim all_differ(result, heirs)
-  claim every award in result { applies(award.rule, family, heirs) }
-
-  var awards = List<Award>()
-  for at, rule in rules {
-    invariant every award in awards {
-      is_founded(award, rules, family, heirs) and is_in_lowest_terms(award.takers)
-    }
-
-    invariant every done in rules[..at] {
-      if applies(done, family, heirs) {
-        any award in awards { agree(award.rule, done, heirs) }
-      }
-    }
-
-    takers = takers_among(heirs, rule)
-    if takers.is_empty() or not rule.fits(family) { continue }
-    prove every award in awards {
-      (award.takers == takers) == share_alike(award.rule, rule, heirs)
-    } by {
-      equal_takers_share_alike(award.takers, award.rule, rule, heirs)
-      alike_rules_have_equal_takers(award.takers, takers, award.rule, rule, heirs)
-    }
-
-    if awards.any(award => award.ruling == rule.ruling and award.takers == takers) { continue }
-    awards.push(Award { rule, ruling: rule.ruling, takers })
-  }
-
-  awards
-}
-
 spec fn all_differ(awards: [Award], heirs: [Member]) -> Bool {
   every at, award in awards {
     every earlier in 0..at { not agree(awards[earlier].rule, award.rule, heirs) }
   }
-}
-
-// Weights are put in their lowest terms, so sons count double only beside a daughter.
-fn takers_among(heirs: [Member], rule: Rule) -> List<Taker> {
-  claim are_takers_of(result, rule, heirs) and is_in_lowest_terms(result)
-
-  var takers = List<Taker>(), factor = 0
-  for at, heir in heirs {
-    invariant takers.map(taker => taker.holder())
-      == heirs[..at].filter(done => rule.is_about(done.name))
-    invariant every taker in takers {
-      taker.weight == rule.weight_of(taker.name) and divides(factor, taker.weight)
-    }
-
-    invariant every common: Count {
-      if divides_weights(common, takers) { divides(common, factor) }
-    }
-
-    named = rule.named.first_where(one => one.name == heir.name) else continue
-    takers.push(Taker { name: heir.name, count: heir.count, weight: named.weight })
-    factor = factor.gcd(named.weight)
-  }
-
-  lowest = takers.map(taker => Taker { ..taker, weight: taker.weight / factor })
-  proof no_factor_is_left(takers, lowest, factor)
-  lowest
 }
