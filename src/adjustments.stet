@@ -69,142 +69,6 @@ pub fn adjust(rules: [Rule], family: [Member], base: Split) -> Adjustment? {
   Adjustment { rule, split }
 }
 
-// The rule is in the table, fits this family, and is for a total on this side of one.
-pub spec fn is_called_for(rule: Rule, rules: [Rule], family: [Member], base: Split) -> Bool {
-  rules.has(rule)
-    and rule.is_met_by(family)
-    and if sum_of(base.portions) > base.denominator.value() {
-      rule.ruling is :reduced
-    } else {
-      rule.ruling is :increased | :surplus
-    }
-}
-
-// The total is one, or else the table has just one way to adjust it, and that way works.
-pub spec fn is_settled(rules: [Rule], family: [Member], base: Split) -> Bool {
-  is_covered = any rule in rules { is_offered(rule, rules, family, base) }
-  is_stuck = any rule in rules {
-    is_offered(rule, rules, family, base) and not is_workable(rule, base)
-  }
-
-  base.is_whole() or (is_covered and is_undisputed(rules, family, base) and not is_stuck)
-}
-
-spec fn is_undisputed(rules: [Rule], family: [Member], base: Split) -> Bool {
-  every a in rules {
-    every b in rules {
-      if is_offered(a, rules, family, base) and is_offered(b, rules, family, base) {
-        adjust_alike(a, b, family, base)
-      }
-    }
-  }
-}
-
-pub spec fn Referral.is_true(self, rules: [Rule], family: [Member], base: Split) -> Bool {
-  match self {
-    :no_rule => every rule in rules { not is_offered(rule, rules, family, base) }
-    :disagreement(a, b) => is_offered(a, rules, family, base)
-      and is_offered(b, rules, family, base)
-      and not adjust_alike(a, b, family, base)
-    :divides_sharers(rule, _) | :leaves_nothing(rule) =>
-      is_offered(rule, rules, family, base) and @is_fault_of(rule, base)
-  }
-}
-
-spec fn Referral.is_fault_of(self, rule: Rule, base: Split) -> Bool {
-  if self is :leaves_nothing(cited) { return cited == rule and not leaves_room(rule, base) }
-  any portion in base.portions {
-    self == :divides_sharers(rule, portion.award.rule) and is_partly_named(portion, rule)
-  }
-}
-
-// The rule is called for, and names an outsider or someone who holds a fraction.
-spec fn is_offered(rule: Rule, rules: [Rule], family: [Member], base: Split) -> Bool {
-  is_called_for(rule, rules, family, base)
-    and if rule.ruling is :surplus {
-      rule.named.size > 0
-    } else {
-      applies(rule, family, holders_in(base, family))
-    }
-}
-
-spec fn adjust_alike(a: Rule, b: Rule, family: [Member], base: Split) -> Bool {
-  agree(
-    a,
-    b,
-    if a.ruling is :surplus { named_by(a) + named_by(b) } else { holders_in(base, family) },
-  )
-}
-
-spec fn is_workable(rule: Rule, base: Split) -> Bool {
-  rule.ruling is :surplus
-    or (leaves_room(rule, base)
-      and every portion in base.portions { not is_partly_named(portion, rule) })
-}
-
-spec fn leaves_room(rule: Rule, base: Split) -> Bool {
-  sum_of(base.portions.filter(portion => not is_rescaled(portion, rule))) < base.denominator.value()
-}
-
-spec fn is_partly_named(portion: Portion, rule: Rule) -> Bool {
-  is_rescaled(portion, rule) and any taker in portion.award.takers { not rule.is_about(taker.name) }
-}
-
-spec fn holders_in(base: Split, family: [Member]) -> [Member] {
-  family.filter(member => any portion in base.portions {
-    portion.holds_fraction() and portion.award.includes(member.name)
-  })
-}
-
-spec fn named_by(rule: Rule) -> [Member] {
-  rule.named.map(named => Member { name: named.name, count: 1 })
-}
-
-pub spec fn is_within_family(base: Split, family: [Member]) -> Bool {
-  every portion in base.portions {
-    every taker in portion.award.takers { family.any(member => member.name == taker.name) }
-  }
-}
-
-pub spec fn Adjustment.follows_from(self, base: Split) -> Bool {
-  @split.portions.size >= base.portions.size and every at, portion in @split.portions {
-    if at < base.portions.size {
-      portion.award == base.portions[at].award
-    } else {
-      @rule.ruling is :surplus and portion.award.takers.all(taker => @rule.is_about(taker.name))
-    }
-  }
-}
-
-pub spec fn spares_others(rule: Rule, base: Split, adjusted: Split) -> Bool {
-  adjusted.portions.size >= base.portions.size and every at, portion in base.portions {
-    is_rescaled(portion, rule)
-      or adjusted.portions[at].parts.value() * base.denominator.value()
-        == portion.parts.value() * adjusted.denominator.value()
-  }
-}
-
-pub spec fn keeps_proportions(rule: Rule, base: Split, adjusted: Split) -> Bool {
-  adjusted.portions.size >= base.portions.size and every i, one in base.portions {
-    every j, other in base.portions {
-      if is_rescaled(one, rule) and is_rescaled(other, rule) {
-        adjusted.portions[i].parts.value() * other.parts.value()
-          == adjusted.portions[j].parts.value() * one.parts.value()
-      }
-    }
-  }
-}
-
-// Nobody gains by a reduction, loses by an increase, or has their fraction cut to nothing.
-pub spec fn wrongs_nobody(base: Split, adjusted: Split) -> Bool {
-  adjusted.portions.size >= base.portions.size and every at, portion in base.portions {
-    was = portion.parts.value() * adjusted.denominator.value()
-    now = adjusted.portions[at].parts.value() * base.denominator.value()
-    (now > 0) == (was > 0)
-      and if sum_of(base.portions) > base.denominator.value() { now <= was } else { now >= was }
-  }
-}
-
 fn only_way_to_adjust(rules: [Rule], family: [Member], base: Split, is_above_one: Bool) -> Award {
   proved require is_above_one == (sum_of(base.portions) > base.denominator.value())
   claim if succeeds { rules.has(result.rule) and result.rule.is_met_by(family) }
@@ -357,4 +221,142 @@ fn in_lowest_terms(split: Split) -> Split {
     split.portions.map(portion => Portion { ..portion, parts: divide(portion.parts, factor) })
   proof sum_when_scaled(portions, split.portions, _ => true, factor.value(), 0)
   Split { denominator: divide(split.denominator, factor), portions }
+}
+
+// The spec functions below define the terms that the claims use. They never run.
+
+// The rule is in the table, fits this family, and is for a total on this side of one.
+pub spec fn is_called_for(rule: Rule, rules: [Rule], family: [Member], base: Split) -> Bool {
+  rules.has(rule)
+    and rule.is_met_by(family)
+    and if sum_of(base.portions) > base.denominator.value() {
+      rule.ruling is :reduced
+    } else {
+      rule.ruling is :increased | :surplus
+    }
+}
+
+// The total is one, or else the table has just one way to adjust it, and that way works.
+pub spec fn is_settled(rules: [Rule], family: [Member], base: Split) -> Bool {
+  is_covered = any rule in rules { is_offered(rule, rules, family, base) }
+  is_stuck = any rule in rules {
+    is_offered(rule, rules, family, base) and not is_workable(rule, base)
+  }
+
+  base.is_whole() or (is_covered and is_undisputed(rules, family, base) and not is_stuck)
+}
+
+spec fn is_undisputed(rules: [Rule], family: [Member], base: Split) -> Bool {
+  every a in rules {
+    every b in rules {
+      if is_offered(a, rules, family, base) and is_offered(b, rules, family, base) {
+        adjust_alike(a, b, family, base)
+      }
+    }
+  }
+}
+
+pub spec fn Referral.is_true(self, rules: [Rule], family: [Member], base: Split) -> Bool {
+  match self {
+    :no_rule => every rule in rules { not is_offered(rule, rules, family, base) }
+    :disagreement(a, b) => is_offered(a, rules, family, base)
+      and is_offered(b, rules, family, base)
+      and not adjust_alike(a, b, family, base)
+    :divides_sharers(rule, _) | :leaves_nothing(rule) =>
+      is_offered(rule, rules, family, base) and @is_fault_of(rule, base)
+  }
+}
+
+spec fn Referral.is_fault_of(self, rule: Rule, base: Split) -> Bool {
+  if self is :leaves_nothing(cited) { return cited == rule and not leaves_room(rule, base) }
+  any portion in base.portions {
+    self == :divides_sharers(rule, portion.award.rule) and is_partly_named(portion, rule)
+  }
+}
+
+// The rule is called for, and names an outsider or someone who holds a fraction.
+spec fn is_offered(rule: Rule, rules: [Rule], family: [Member], base: Split) -> Bool {
+  is_called_for(rule, rules, family, base)
+    and if rule.ruling is :surplus {
+      rule.named.size > 0
+    } else {
+      applies(rule, family, holders_in(base, family))
+    }
+}
+
+spec fn adjust_alike(a: Rule, b: Rule, family: [Member], base: Split) -> Bool {
+  agree(
+    a,
+    b,
+    if a.ruling is :surplus { named_by(a) + named_by(b) } else { holders_in(base, family) },
+  )
+}
+
+spec fn is_workable(rule: Rule, base: Split) -> Bool {
+  rule.ruling is :surplus
+    or (leaves_room(rule, base)
+      and every portion in base.portions { not is_partly_named(portion, rule) })
+}
+
+spec fn leaves_room(rule: Rule, base: Split) -> Bool {
+  sum_of(base.portions.filter(portion => not is_rescaled(portion, rule))) < base.denominator.value()
+}
+
+spec fn is_partly_named(portion: Portion, rule: Rule) -> Bool {
+  is_rescaled(portion, rule) and any taker in portion.award.takers { not rule.is_about(taker.name) }
+}
+
+spec fn holders_in(base: Split, family: [Member]) -> [Member] {
+  family.filter(member => any portion in base.portions {
+    portion.holds_fraction() and portion.award.includes(member.name)
+  })
+}
+
+spec fn named_by(rule: Rule) -> [Member] {
+  rule.named.map(named => Member { name: named.name, count: 1 })
+}
+
+pub spec fn is_within_family(base: Split, family: [Member]) -> Bool {
+  every portion in base.portions {
+    every taker in portion.award.takers { family.any(member => member.name == taker.name) }
+  }
+}
+
+pub spec fn Adjustment.follows_from(self, base: Split) -> Bool {
+  @split.portions.size >= base.portions.size and every at, portion in @split.portions {
+    if at < base.portions.size {
+      portion.award == base.portions[at].award
+    } else {
+      @rule.ruling is :surplus and portion.award.takers.all(taker => @rule.is_about(taker.name))
+    }
+  }
+}
+
+pub spec fn spares_others(rule: Rule, base: Split, adjusted: Split) -> Bool {
+  adjusted.portions.size >= base.portions.size and every at, portion in base.portions {
+    is_rescaled(portion, rule)
+      or adjusted.portions[at].parts.value() * base.denominator.value()
+        == portion.parts.value() * adjusted.denominator.value()
+  }
+}
+
+pub spec fn keeps_proportions(rule: Rule, base: Split, adjusted: Split) -> Bool {
+  adjusted.portions.size >= base.portions.size and every i, one in base.portions {
+    every j, other in base.portions {
+      if is_rescaled(one, rule) and is_rescaled(other, rule) {
+        adjusted.portions[i].parts.value() * other.parts.value()
+          == adjusted.portions[j].parts.value() * one.parts.value()
+      }
+    }
+  }
+}
+
+// Nobody gains by a reduction, loses by an increase, or has their fraction cut to nothing.
+pub spec fn wrongs_nobody(base: Split, adjusted: Split) -> Bool {
+  adjusted.portions.size >= base.portions.size and every at, portion in base.portions {
+    was = portion.parts.value() * adjusted.denominator.value()
+    now = adjusted.portions[at].parts.value() * base.denominator.value()
+    (now > 0) == (was > 0)
+      and if sum_of(base.portions) > base.denominator.value() { now <= was } else { now >= was }
+  }
 }
