@@ -252,18 +252,16 @@ test "a table and its line numbers are the same with any mix of line endings" {
   }
 }
 
-fn outcome(text: Str) -> (RuleTable?, List<Text>) {
-  read = parse(text) catch e { return (none, e.mistakes) }
-  (read, [])
-}
-
 test "every line break does what LF does, wherever it stands" {
   rows = "# E1 | wife | excluded | son\nF1 | wife | 1/8 | son | page 7\ntitle | Our table"
   for ending in line_breaks() {
     for at in 0..=rows.size {
       (before, after) = ("{declarations}\n{rows[..at]}", rows[at..])
       if ending == '\r' and after.starts_with("\n") { continue }  // CR LF is one ending.
-      expect outcome("{before}{ending}{after}") == outcome("{before}\n{after}")
+      (broken, with_lf) = ("{before}{ending}{after}", "{before}\n{after}")
+      mistakes = mistakes_in(with_lf)
+      expect mistakes_in(broken) == mistakes
+      if mistakes.is_empty() { expect parse(broken) == parse(with_lf) }
     }
   }
 }

@@ -112,10 +112,8 @@ test "a table needs no title, and an empty cell sets no limit" {
 }
 
 test "both of two rules that disagree are quoted" {
-  var app = App.new(read_table("relative | a\nX | a | 1/2 | always\nY | a | 1/3 | always"))
-  var session = ui.Session.new((80, 24))
-  session.send_keys("+2")
-  expect step_lines(render(edit session, edit app)) == [
+  rule_table = read_table("relative | a\nX | a | 1/2 | always\nY | a | 1/3 | always")
+  expect step_lines(screen_after("+2", rule_table: rule_table)) == [
     "Ask the teacher: rules X and Y both fit, and they disagree",
     "Rule X: a — 1/2.",
     "Rule Y: a — 1/3.",
@@ -224,9 +222,7 @@ test "n starts a new family" { expect screen_after("+6n") == screen_after("") }
 
 test "a long name is shown to its end" {
   nephew = "relative | anak laki-laki dari saudara laki-laki"
-  var app = App.new(read_table("{nephew} sekandung\n{nephew} seayah"))
-  var session = ui.Session.new((80, 24))
-  screen = render(edit session, edit app)
+  screen = screen_after("", rule_table: read_table("{nephew} sekandung\n{nephew} seayah"))
   expect screen.contains("sekandung") and screen.contains("seayah")
 }
 
