@@ -17,6 +17,20 @@ pub fn read_table(text: Str) -> RuleTable {
   table_file.parse(text) catch e { panic("{e.mistakes.join("\n")}") }
 }
 
+// Returns nothing if the table is accepted.
+pub fn mistakes_in(text: Str) -> List<Text> {
+  _ = table_file.parse(text) catch e { return e.mistakes }
+  []
+}
+
+// The first four lines of a small table, for a test to add rules to.
+pub const declarations = """
+  relative | wife | at most 4
+  relative | son
+  relative | daughter
+  group | child | son, daughter
+  """
+
 // Reads rules about the relatives a, b and c.
 pub fn abc_rules(rows: [Str]) -> List<Rule> {
   read_table("relative | a\nrelative | b\nrelative | c\n" + rows.join("\n")).rules
