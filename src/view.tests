@@ -12,15 +12,7 @@ const page_down = "\x1b[6~"
 const escape = "\x1b"
 const backspace = "\x7f"
 
-fn render(edit session: ui.Session, edit app: App) -> Text {
-  session.render((edit provider) => with ui.View = edit provider { show(edit app) }).text()
-}
-
-fn screen_after(keys: Str, size: (Int, Int) = (80, 24), rule_table: RuleTable = sample) -> Text {
-  var app = App.new(rule_table), session = ui.Session.new(size)
-  session.send_keys(keys)
-  render(edit session, edit app)
-}
+const money_problem: Text = adding("wife, father, mother") + "e1200\r"
 
 // Returns the keys that add relatives such as "wife, son, son".
 fn adding(names: Str) -> Text {
@@ -33,6 +25,18 @@ fn adding(names: Str) -> Text {
   keys
 }
 
+fn pasting(text: Str) -> Text { "\x1b[200~{text}\x1b[201~" }
+
+fn render(edit session: ui.Session, edit app: App) -> Text {
+  session.render((edit provider) => with ui.View = edit provider { show(edit app) }).text()
+}
+
+fn screen_after(keys: Str, size: (Int, Int) = (80, 24), rule_table: RuleTable = sample) -> Text {
+  var app = App.new(rule_table), session = ui.Session.new(size)
+  session.send_keys(keys)
+  render(edit session, edit app)
+}
+
 // Returns the lines in the step's panel, without their indents or the scrollbar.
 fn step_lines(screen: Str) -> List<Text> {
   screen.replace("┃", " ")
@@ -40,6 +44,43 @@ fn step_lines(screen: Str) -> List<Text> {
     .filter_map(line => line.split_text("│").get(3)?.words().list().join(" "))
     .filter(line => not line.is_empty())
 }
+
+// Returns the step's text as one line, however it wraps.
+fn step_text(keys: Str, rule_table: RuleTable = sample) -> Text {
+  step_lines(screen_after(keys, rule_table: rule_table)).join(" ")
+}
+
+fn expected_lines(marked: Marked) -> List<Text> {
+  entries.Entry { subject, finding, reasons, .. } = marked.entry
+  match marked.change {
+    :same => ["{subject}: {finding}"] + reasons
+    :added => ["+ {subject}: {finding}"] + reasons
+    :replaces(earlier) => ["* {subject}: {finding}", "Was: {earlier}"] + reasons
+    :gone if finding == "nobody" => ["- Before, nobody was excluded"]
+    :gone => ["- No longer: {subject}: {finding}"]
+  }
+}
+
+// Pages through the step that the keys lead to, at 80 by 24, and expects to have read all of it.
+fn check_paging(keys: Str) {
+  var app = App.new(sample), session = ui.Session.new((80, 24))
+  session.send_keys(keys)
+  var seen = step_lines(render(edit session, edit app))
+  for _ in 0..5 {
+    session.send_keys(page_down)
+    page = step_lines(render(edit session, edit app))
+
+    // Two heirs may have the same arithmetic, so one line isn't enough to line the pages up.
+    var overlap = page.size
+    while seen.last_items(overlap) != page[..overlap] { overlap -= 1 }
+    expect overlap > 0
+    seen.extend(page[overlap..])
+  }
+
+  expect seen.join(" ") == app.marked_entries(app.step).flat_map(expected_lines).join(" ")
+}
+
+// Building a family
 
 test "the first screen asks for a family" {
   screen = screen_after("")
@@ -57,6 +98,10 @@ test "the table's limit on a relative is kept" {
   expect screen.contains("Family: wife (4)") and screen.contains("the table allows at most 4")
 }
 
+test "n starts a new family" { expect screen_after("+6n") == screen_after("") }
+
+// The steps
+
 test "the arrows, Space and the digits move through the steps" {
   family = adding("wife, son")
   expect screen_after(family + left).contains("Excluded: nobody")
@@ -68,6 +113,124 @@ test "the arrows, Space and the digits move through the steps" {
 test "a referral is announced at every step" {
   expect screen_after("+{each(1..=6)}").contains("Ask the teacher: see step 4.")
 }
+
+test "both of two rules that disagree are quoted" {
+  rule_table = read_table("relative | a\nX | a | 1/2 | always\nY | a | 1/3 | always")
+  expect step_lines(screen_after("+2", rule_table: rule_table)) == [
+    "Ask the teacher: rules X and Y both fit, and they disagree",
+    "Rule X: a — 1/2.",
+    "Rule Y: a — 1/3.",
+  ]
+}
+
+test "a step shows each finding with its mark and all of its reasons, and nothing else" {
+  var rng = random.new(4)
+  for _ in 0..20 {
+    // At this size, nothing wraps or scrolls.
+    var app = App.new(sample), session = ui.Session.new((320, 40))
+    names = List.filled_by(2 + rng.below(5), _ => {
+      sample.relatives[rng.below(sample.relatives.size)].name
+    })
+
+    session.send_keys(adding(names.join(", ")))
+    for step in Step.all {
+      session.send_keys("{step.number()}")
+      screen = render(edit session, edit app)
+      expect step_lines(screen) == app.marked_entries(step).flat_map(expected_lines)
+    }
+  }
+}
+
+// What an edit changed
+
+test "adding a relative shows which steps changed, and how" {
+  screen = screen_after(adding("wife, full brother, son") + "2")
+  expect screen.contains(
+    "1 Exclusions* 2 Fractions* 3 Base* 4 Adjustment  5 Whole parts* 6 Shares*"
+  )
+  expect screen.contains("Added son. Steps 1, 2, 3, 5 and 6 changed.")
+  expect screen.contains("* wife: 1/8, by rule F4") and screen.contains("Was: 1/4, by rule F3")
+  expect screen.contains("+ son: the remainder")
+  expect screen.contains("- No longer: full brother: the remainder")
+}
+
+test "removing a relative is compared too" {
+  expect screen_after(adding("wife, son, son") + "-")
+    .contains("Removed son. Steps 2, 5 and 6 changed.")
+}
+
+test "an excluded relative may change one step, or none, or the mother's share" {
+  expect screen_after(adding("son, full brother")).contains("Step 1 changed.")
+  expect screen_after(adding("son, full brother") + "+").contains("No step changed.")
+  expect screen_after(adding("father, mother, full brother") + "+")
+    .contains("Steps 2, 3, 5 and 6 changed.")
+}
+
+test "each brother beside the grandfather changes an option's worth, which marks step 2" {
+  screen = screen_after(adding("father's father, full brother") + "+".repeat(each(1..=3)))
+  expect screen.contains("1 Exclusions  2 Fractions*")
+}
+
+test "new arithmetic for the same amounts doesn't mark step 2" {
+  keys = adding("husband, daughter, daughter, mother, father's father, full brother") + "++"
+  expect screen_after(keys).contains("Added full brother. Step 6 changed.")
+}
+
+test "a relative who is refused changes nothing" {
+  expect not screen_after(adding("son, mother, mother")).contains("changed")
+}
+
+test "a referred case doesn't show the last family's shares" {
+  screen =
+    screen_after(adding("wife, full sister, paternal sister, father's father") + "{each(2..=6)}")
+  expect screen.contains("Steps 2, 3, 4, 5 and 6 changed.") and not screen.contains("/")
+}
+
+test "a family's first exclusion says that before, nobody was excluded" {
+  keys = adding("full brother, son")
+  expect step_text(keys)
+    == "+ full brother: excluded by rule E6 "
+      + "Rule E6: full sibling, paternal sibling — excluded when male descendant or father. "
+      + "This family has son. - Before, nobody was excluded"
+  expect screen_after(keys).contains("Steps 1, 2, 3 and 6 changed.")
+  expect step_lines(screen_after("{keys}-"))
+    == ["+ Excluded: nobody", "- No longer: full brother: excluded by rule E6"]
+}
+
+test "removing a relative can bring the first exclusion too" {
+  keys = adding("daughter, daughter, son's daughter, son's son") + "-"
+  expect step_text(keys).ends_with("- Before, nobody was excluded")
+}
+
+// The teacher's table
+
+test "t shows the teacher's groups and rules" {
+  expect screen_after("t").contains("descendant: son, son's son, daughter and son's daughter.")
+  expect screen_after("t" + page_down.repeat(9)).contains("Rule T3: full brother — refer when")
+}
+
+test "t leaves out no rule" {
+  screen = screen_after("t", (200, 80))
+  expect sample.rules.all(rule => screen.contains("Rule {rule.id}: {rule.wording.who} — "))
+}
+
+test "after reading the table, the problem is as it was" {
+  keys = adding("wife, son") + "3"
+  expect screen_after("{keys}t{down}+{each("t", "\x1b")}") == screen_after(keys)
+}
+
+test "e, n and the digits do nothing while the table is shown, and the marks and the money stay" {
+  keys = "{adding("wife")}e80\r{adding("son")}6"
+  reading = "{keys}t{each("e", "en", "en3")}"
+  expect screen_after(reading) == screen_after("{keys}t")
+
+  screen = screen_after("{reading}t")
+  expect screen == screen_after(keys)
+  expect screen.contains("+ wife: 1/8, or 1 part of 8; gets 10.00")
+  expect screen.contains("+ son: 7/8, or 7 parts of 8; gets 70.00")
+}
+
+// Tables other than the sample
 
 test "README.md's first table is followed as relatives are removed" {
   rule_table = read_table("""
@@ -109,315 +272,6 @@ test "a table needs no title, and an empty cell sets no limit" {
   rule_table = read_table("relative | a |\nR1 | a | remainder | always")
   expect screen_after("", rule_table: rule_table).lines()[0].trim() == "The teacher's table"
   expect step_text("+++++6", rule_table).contains("a: 1/5, or 1 part of 5, to each of 5")
-}
-
-test "both of two rules that disagree are quoted" {
-  rule_table = read_table("relative | a\nX | a | 1/2 | always\nY | a | 1/3 | always")
-  expect step_lines(screen_after("+2", rule_table: rule_table)) == [
-    "Ask the teacher: rules X and Y both fit, and they disagree",
-    "Rule X: a — 1/2.",
-    "Rule Y: a — 1/3.",
-  ]
-}
-
-fn expected_lines(marked: Marked) -> List<Text> {
-  entries.Entry { subject, finding, reasons, .. } = marked.entry
-  match marked.change {
-    :same => ["{subject}: {finding}"] + reasons
-    :added => ["+ {subject}: {finding}"] + reasons
-    :replaces(earlier) => ["* {subject}: {finding}", "Was: {earlier}"] + reasons
-    :gone if finding == "nobody" => ["- Before, nobody was excluded"]
-    :gone => ["- No longer: {subject}: {finding}"]
-  }
-}
-
-test "a step shows each finding with its mark and all of its reasons, and nothing else" {
-  var rng = random.new(4)
-  for _ in 0..20 {
-    // At this size, nothing wraps or scrolls.
-    var app = App.new(sample), session = ui.Session.new((320, 40))
-    names = List.filled_by(2 + rng.below(5), _ => {
-      sample.relatives[rng.below(sample.relatives.size)].name
-    })
-
-    session.send_keys(adding(names.join(", ")))
-    for step in Step.all {
-      session.send_keys("{step.number()}")
-      screen = render(edit session, edit app)
-      expect step_lines(screen) == app.marked_entries(step).flat_map(expected_lines)
-    }
-  }
-}
-
-test "adding a relative shows which steps changed, and how" {
-  screen = screen_after(adding("wife, full brother, son") + "2")
-  expect screen.contains(
-    "1 Exclusions* 2 Fractions* 3 Base* 4 Adjustment  5 Whole parts* 6 Shares*"
-  )
-  expect screen.contains("Added son. Steps 1, 2, 3, 5 and 6 changed.")
-  expect screen.contains("* wife: 1/8, by rule F4") and screen.contains("Was: 1/4, by rule F3")
-  expect screen.contains("+ son: the remainder")
-  expect screen.contains("- No longer: full brother: the remainder")
-}
-
-test "an excluded relative may change one step, or none, or the mother's share" {
-  expect screen_after(adding("son, full brother")).contains("Step 1 changed.")
-  expect screen_after(adding("son, full brother") + "+").contains("No step changed.")
-  expect screen_after(adding("father, mother, full brother") + "+")
-    .contains("Steps 2, 3, 5 and 6 changed.")
-}
-
-test "each brother beside the grandfather changes an option's worth, which marks step 2" {
-  screen = screen_after(adding("father's father, full brother") + "+".repeat(each(1..=3)))
-  expect screen.contains("1 Exclusions  2 Fractions*")
-}
-
-test "new arithmetic for the same amounts doesn't mark step 2" {
-  keys = adding("husband, daughter, daughter, mother, father's father, full brother") + "++"
-  expect screen_after(keys).contains("Added full brother. Step 6 changed.")
-}
-
-test "removing a relative is compared too" {
-  expect screen_after(adding("wife, son, son") + "-")
-    .contains("Removed son. Steps 2, 5 and 6 changed.")
-}
-
-test "a relative who is refused changes nothing" {
-  expect not screen_after(adding("son, mother, mother")).contains("changed")
-}
-
-test "a referred case doesn't show the last family's shares" {
-  screen =
-    screen_after(adding("wife, full sister, paternal sister, father's father") + "{each(2..=6)}")
-  expect screen.contains("Steps 2, 3, 4, 5 and 6 changed.") and not screen.contains("/")
-}
-
-test "t shows the teacher's groups and rules" {
-  expect screen_after("t").contains("descendant: son, son's son, daughter and son's daughter.")
-  expect screen_after("t" + page_down.repeat(9)).contains("Rule T3: full brother — refer when")
-}
-
-test "t leaves out no rule" {
-  screen = screen_after("t", (200, 80))
-  expect sample.rules.all(rule => screen.contains("Rule {rule.id}: {rule.wording.who} — "))
-}
-
-test "after reading the table, the problem is as it was" {
-  keys = adding("wife, son") + "3"
-  expect screen_after("{keys}t{down}+{each("t", "\x1b")}") == screen_after(keys)
-}
-
-test "e, n and the digits do nothing while the table is shown, and the marks and the money stay" {
-  keys = "{adding("wife")}e80\r{adding("son")}6"
-  reading = "{keys}t{each("e", "en", "en3")}"
-  expect screen_after(reading) == screen_after("{keys}t")
-
-  screen = screen_after("{reading}t")
-  expect screen == screen_after(keys)
-  expect screen.contains("+ wife: 1/8, or 1 part of 8; gets 10.00")
-  expect screen.contains("+ son: 7/8, or 7 parts of 8; gets 70.00")
-}
-
-test "n starts a new family" { expect screen_after("+6n") == screen_after("") }
-
-test "a long name is shown to its end" {
-  nephew = "relative | anak laki-laki dari saudara laki-laki"
-  screen = screen_after("", rule_table: read_table("{nephew} sekandung\n{nephew} seayah"))
-  expect screen.contains("sekandung") and screen.contains("seayah")
-}
-
-test "a long step scrolls" {
-  keys = adding("wife, daughter, son's daughter, mother, father") + "2"
-  expect not screen_after(keys, (80, 16)).contains("by rule R3")
-  expect screen_after(keys + page_down.repeat(3), (80, 16)).contains("by rule R3")
-  expect screen_after(keys + page_down + page_up, (80, 16)) == screen_after(keys, (80, 16))
-}
-
-// Pages through the step that the keys lead to, at 80 by 24, and expects to have read all of it.
-fn check_paging(keys: Str) {
-  var app = App.new(sample), session = ui.Session.new((80, 24))
-  session.send_keys(keys)
-  var seen = step_lines(render(edit session, edit app))
-  for _ in 0..5 {
-    session.send_keys(page_down)
-    page = step_lines(render(edit session, edit app))
-
-    // Two heirs may have the same arithmetic, so one line isn't enough to line the pages up.
-    var overlap = page.size
-    while seen.last_items(overlap) != page[..overlap] { overlap -= 1 }
-    expect overlap > 0
-    seen.extend(page[overlap..])
-  }
-
-  expect seen.join(" ") == app.marked_entries(app.step).flat_map(expected_lines).join(" ")
-}
-
-test "all of a choice's working can be read at 80 by 24, a page at a time" {
-  names = each(
-    "wife, father, mother",
-    "husband, mother, full sister, full sister, father's father",
-    "wife, daughter, mother, father's father, paternal brother, paternal sister",
-  )
-  check_paging(adding(names) + "2")
-}
-
-test "no keys break the screen, whatever its size" (choices: List<u8>, columns: u8, rows: u8) {
-  keys = [
-    up,
-    down,
-    down,
-    left,
-    right,
-    page_down,
-    "+",
-    "+",
-    "+",
-    "-",
-    "n",
-    "t",
-    "e",
-    "6",
-    "\r",
-    "e7\r",
-  ]
-  var app = App.new(sample), session = ui.Session.new((columns % 100, rows % 30))
-  for choice in choices.first_items(40) { session.send_keys(keys[choice % keys.size]) }
-  _ = render(edit session, edit app)
-  expect app.lesson.family.sum(member => member.count) == app.tallies.sum(tally => tally.count)
-}
-
-const first_problem: Text = adding("wife, father, mother") + "e1200\r"
-
-test "the whole list of keys fits on the last line" {
-  expect screen_after(each("", first_problem)).lines().last()?.trim() == key_help
-}
-
-test "the value shows at every step, with or without a family" {
-  keys = "{each("", "+")}{each(1..=6)}e10.4\r{each(1..=6)}"
-  expect screen_after(keys).contains("Value of the estate: 10.40")
-}
-
-test "the prompt shows what's typed, and always opens empty" {
-  expect screen_after("e").contains("What is the estate's value?")
-  expect screen_after("e999999999999999.99").contains("999999999999999.99")
-  var app = App.new(sample), session = ui.Session.new((80, 24))
-  session.send_keys("e80{each("\r", "x\r", escape)}")
-  session.send_keys("e5\r")
-  expect render(edit session, edit app).contains("Value of the estate: 5.00")
-}
-
-test "text that isn't a value is refused, and changes nothing else" {
-  typed = each("0", "-5", "1.234", "1,200", ".5", "12.", "1000000000000000", "nq", " ")
-  var app = App.new(sample), session = ui.Session.new((80, 24))
-  session.send_keys("{first_problem}6e{typed}\r")
-  screen = render(edit session, edit app)
-  expect screen.words()
-    .list()
-    .join(" ")
-    .contains(
-      "digits, with an optional point and one or two decimals, from 0.01 to 999999999999999.99."
-    )
-  expect screen.contains("Value of the estate: 1200.00")
-  expect screen.contains("Family: wife, father, mother")
-  expect step_lines(screen) == step_lines(screen_after("{first_problem}6"))
-  expect app.draft is none and not session.has_quit()
-}
-
-test "a refusal keeps the marks, and its message goes at the next edit" {
-  keys = adding("wife, son") + "ex\r"
-  expect screen_after(keys).contains("6 Shares*")
-  expect not screen_after(keys + each("+", "-", "n", "e5\r", "e\r")).contains("isn't a value")
-}
-
-test "Backspace corrects, even a letter that isn't in ASCII" {
-  expect screen_after("e{backspace}80{each("9", "٩")}{backspace}\r") == screen_after("e80\r")
-}
-
-test "no key does its usual job at the prompt, and Esc leaves everything as it was" {
-  var app = App.new(sample), session = ui.Session.new((80, 16))
-  session.send_keys("e1200\r{adding("wife, daughter, son's daughter, mother")}2{page_down}")
-  before = render(edit session, edit app)
-  typed = each("80", "+", "=", "-", " ", "6", "e", "t", "n", "q", "\t")
-  moved = each("", up, down, left, right, home, page_up, page_down)
-  session.send_keys("e{typed}{moved}")
-  _ = render(edit session, edit app)
-  session.send_keys(escape)
-  expect render(edit session, edit app) == before and not session.has_quit()
-}
-
-test "the value stays as relatives come and go, until it's cleared" {
-  expect screen_after("e2400\r{each("+", "++", "+-", "+-+")}").contains("estate: 2400.00")
-  expect screen_after("e2400\r{each("e\r", "+6n")}") == screen_after("")
-}
-
-test "setting or clearing the value removes any marks" {
-  keys = each("", "e5\r") + adding("wife, full brother, son")
-  screen = screen_after("{keys}{each(1..=6)}e{each("", "5", "8")}\r")
-  expect ["*", "│+", "Was:", "No longer", "changed"].all(mark => not screen.contains(mark))
-}
-
-// Returns the step's text as one line, however it wraps.
-fn step_text(keys: Str, rule_table: RuleTable = sample) -> Text {
-  step_lines(screen_after(keys, rule_table: rule_table)).join(" ")
-}
-
-test "step 6 gives each person's money beside their fraction" {
-  screen = screen_after("{first_problem}6")
-  expect not screen.contains("*")
-  expect step_lines(screen) == [
-    "wife: 1/4, or 1 part of 4; gets 300.00",
-    "1200.00 × 1/4 = 300.00",
-    "mother: 1/4, or 1 part of 4; gets 300.00",
-    "1200.00 × 1/4 = 300.00",
-    "father: 1/2, or 2 parts of 4; gets 600.00",
-    "1200.00 × 1/2 = 600.00",
-    "Total: 1 + 1 + 2 = 4 parts, the whole estate; in",
-    "money, 300.00 + 300.00 + 600.00 = 1200.00",
-  ]
-}
-
-test "the money follows the family, and marks no other step" {
-  keys = "e2400\r{adding("wife, daughter, son, son")}6"
-  expect step_text(keys).contains("300.00 + 2 × 840.00 + 420.00 = 2400.00")
-  expect step_text("{keys}-").contains("300.00 + 1400.00 + 700.00 = 2400.00")
-  expect step_text("{keys}-").contains(
-    "* son: 7/12, or 14 parts of 24; gets 1400.00 "
-      + "Was: 7/20, or 14 parts of 40, to each of 2; each gets 840.00"
-  )
-  expect screen_after("{keys}-").contains("Removed son. Steps 5 and 6 changed.")
-  expect screen_after("{keys}-n{adding("son")}6") == screen_after("{adding("son")}6")
-}
-
-test "the money follows the value as it's kept, changed and cleared" {
-  expect screen_after("{first_problem}6e80{escape}") == screen_after("{first_problem}6")
-  changed = "{first_problem}6e809{backspace}\r"
-  expect step_text(changed).contains("20.00 + 20.00 + 40.00 = 80.00")
-  expect step_lines(screen_after("{changed}e\r")) == [
-    "wife: 1/4, or 1 part of 4",
-    "mother: 1/4, or 1 part of 4",
-    "father: 1/2, or 2 parts of 4",
-    "Total: 1 + 1 + 2 = 4 parts, the whole estate",
-  ]
-}
-
-test "a referred case shows the value, and nobody's money" {
-  names = "husband, mother, full brother, maternal brother, maternal brother, father's father"
-  keys = "e600\r{adding(names)}"
-  expect step_text("{keys}1").contains("maternal brother: excluded by rule E5")
-  expect step_text("{keys}2{page_down.repeat(2)}").contains(
-    "Tie: the remainder and 1/6, so the first listed wins + father's father: the remainder wins"
-  )
-  expect step_text("{keys}6").contains("300.00 + 100.00 + 100.00 + 100.00 = 600.00")
-  expect step_text("{keys}6-") == "+ Not reached: the case went to the teacher at step 2"
-  expect screen_after("{keys}6-").contains("Value of the estate: 600.00")
-}
-
-test "all of the money can be read at 80 by 24, even for the greatest value" {
-  names = each(
-    "son, daughter",
-    "wife, wife, father's father, father's mother, mother's mother, son, son, daughter",
-  )
-  check_paging("e999999999999999.99\r{adding(names)}6{each("", "ex\r")}")
 }
 
 test "a rule after a comment that ends in a vertical tab or a form feed applies" {
@@ -469,6 +323,56 @@ test "a joiner at the end of a name in ASCII is dropped" {
   expect screen.contains("son: 1, or 1 part of 1") and not screen.contains("\u{200d}")
 }
 
+// The prompt
+
+test "the prompt shows what's typed, and always opens empty" {
+  expect screen_after("e").contains("What is the estate's value?")
+  expect screen_after("e999999999999999.99").contains("999999999999999.99")
+  var app = App.new(sample), session = ui.Session.new((80, 24))
+  session.send_keys("e80{each("\r", "x\r", escape)}")
+  session.send_keys("e5\r")
+  expect render(edit session, edit app).contains("Value of the estate: 5.00")
+}
+
+test "text that isn't a value is refused, and changes nothing else" {
+  typed = each("0", "-5", "1.234", "1,200", ".5", "12.", "1000000000000000", "nq", " ")
+  var app = App.new(sample), session = ui.Session.new((80, 24))
+  session.send_keys("{money_problem}6e{typed}\r")
+  screen = render(edit session, edit app)
+  expect screen.words()
+    .list()
+    .join(" ")
+    .contains(
+      "digits, with an optional point and one or two decimals, from 0.01 to 999999999999999.99."
+    )
+  expect screen.contains("Value of the estate: 1200.00")
+  expect screen.contains("Family: wife, father, mother")
+  expect step_lines(screen) == step_lines(screen_after("{money_problem}6"))
+  expect app.draft is none and not session.has_quit()
+}
+
+test "a refusal keeps the marks, and its message goes at the next edit" {
+  keys = adding("wife, son") + "ex\r"
+  expect screen_after(keys).contains("6 Shares*")
+  expect not screen_after(keys + each("+", "-", "n", "e5\r", "e\r")).contains("isn't a value")
+}
+
+test "Backspace corrects, even a letter that isn't in ASCII" {
+  expect screen_after("e{backspace}80{each("9", "٩")}{backspace}\r") == screen_after("e80\r")
+}
+
+test "no key does its usual job at the prompt, and Esc leaves everything as it was" {
+  var app = App.new(sample), session = ui.Session.new((80, 16))
+  session.send_keys("e1200\r{adding("wife, daughter, son's daughter, mother")}2{page_down}")
+  before = render(edit session, edit app)
+  typed = each("80", "+", "=", "-", " ", "6", "e", "t", "n", "q", "\t")
+  moved = each("", up, down, left, right, home, page_up, page_down)
+  session.send_keys("e{typed}{moved}")
+  _ = render(edit session, edit app)
+  session.send_keys(escape)
+  expect render(edit session, edit app) == before and not session.has_quit()
+}
+
 test "a line feed sets, refuses or clears the value" {
   set = "{adding("son, son, son")}6e100\n"
   expect not screen_after(set).contains("What is the estate's value?")
@@ -482,8 +386,6 @@ test "a line feed sets, refuses or clears the value" {
   expect screen_after(changed).contains("Value of the estate: 60.00")
   expect not screen_after("{changed}e\n").contains("Value of the estate")
 }
-
-fn pasting(text: Str) -> Text { "\x1b[200~{text}\x1b[201~" }
 
 test "at the prompt, a line feed does whatever Enter does" {
   before = each("", "e5\r+{down}+", "ex\r")
@@ -502,18 +404,132 @@ test "a line feed in pasted text doesn't close the prompt" {
   expect screen_after("e{pasting("1\n2")}") == screen_after("e1 2")
 }
 
-test "a family's first exclusion says that before, nobody was excluded" {
-  keys = adding("full brother, son")
-  expect step_text(keys)
-    == "+ full brother: excluded by rule E6 "
-      + "Rule E6: full sibling, paternal sibling — excluded when male descendant or father. "
-      + "This family has son. - Before, nobody was excluded"
-  expect screen_after(keys).contains("Steps 1, 2, 3 and 6 changed.")
-  expect step_lines(screen_after("{keys}-"))
-    == ["+ Excluded: nobody", "- No longer: full brother: excluded by rule E6"]
+// The value and the money
+
+test "the value shows at every step, with or without a family" {
+  keys = "{each("", "+")}{each(1..=6)}e10.4\r{each(1..=6)}"
+  expect screen_after(keys).contains("Value of the estate: 10.40")
 }
 
-test "removing a relative can bring the first exclusion too" {
-  keys = adding("daughter, daughter, son's daughter, son's son") + "-"
-  expect step_text(keys).ends_with("- Before, nobody was excluded")
+test "the value stays as relatives come and go, until it's cleared" {
+  expect screen_after("e2400\r{each("+", "++", "+-", "+-+")}").contains("estate: 2400.00")
+  expect screen_after("e2400\r{each("e\r", "+6n")}") == screen_after("")
+}
+
+test "setting or clearing the value removes any marks" {
+  keys = each("", "e5\r") + adding("wife, full brother, son")
+  screen = screen_after("{keys}{each(1..=6)}e{each("", "5", "8")}\r")
+  expect ["*", "│+", "Was:", "No longer", "changed"].all(mark => not screen.contains(mark))
+}
+
+test "step 6 gives each person's money beside their fraction" {
+  screen = screen_after("{money_problem}6")
+  expect not screen.contains("*")
+  expect step_lines(screen) == [
+    "wife: 1/4, or 1 part of 4; gets 300.00",
+    "1200.00 × 1/4 = 300.00",
+    "mother: 1/4, or 1 part of 4; gets 300.00",
+    "1200.00 × 1/4 = 300.00",
+    "father: 1/2, or 2 parts of 4; gets 600.00",
+    "1200.00 × 1/2 = 600.00",
+    "Total: 1 + 1 + 2 = 4 parts, the whole estate; in",
+    "money, 300.00 + 300.00 + 600.00 = 1200.00",
+  ]
+}
+
+test "the money follows the family, and marks no other step" {
+  keys = "e2400\r{adding("wife, daughter, son, son")}6"
+  expect step_text(keys).contains("300.00 + 2 × 840.00 + 420.00 = 2400.00")
+  expect step_text("{keys}-").contains("300.00 + 1400.00 + 700.00 = 2400.00")
+  expect step_text("{keys}-").contains(
+    "* son: 7/12, or 14 parts of 24; gets 1400.00 "
+      + "Was: 7/20, or 14 parts of 40, to each of 2; each gets 840.00"
+  )
+  expect screen_after("{keys}-").contains("Removed son. Steps 5 and 6 changed.")
+  expect screen_after("{keys}-n{adding("son")}6") == screen_after("{adding("son")}6")
+}
+
+test "the money follows the value as it's kept, changed and cleared" {
+  expect screen_after("{money_problem}6e80{escape}") == screen_after("{money_problem}6")
+  changed = "{money_problem}6e809{backspace}\r"
+  expect step_text(changed).contains("20.00 + 20.00 + 40.00 = 80.00")
+  expect step_lines(screen_after("{changed}e\r")) == [
+    "wife: 1/4, or 1 part of 4",
+    "mother: 1/4, or 1 part of 4",
+    "father: 1/2, or 2 parts of 4",
+    "Total: 1 + 1 + 2 = 4 parts, the whole estate",
+  ]
+}
+
+test "a referred case shows the value, and nobody's money" {
+  names = "husband, mother, full brother, maternal brother, maternal brother, father's father"
+  keys = "e600\r{adding(names)}"
+  expect step_text("{keys}1").contains("maternal brother: excluded by rule E5")
+  expect step_text("{keys}2{page_down.repeat(2)}").contains(
+    "Tie: the remainder and 1/6, so the first listed wins + father's father: the remainder wins"
+  )
+  expect step_text("{keys}6").contains("300.00 + 100.00 + 100.00 + 100.00 = 600.00")
+  expect step_text("{keys}6-") == "+ Not reached: the case went to the teacher at step 2"
+  expect screen_after("{keys}6-").contains("Value of the estate: 600.00")
+}
+
+// Fitting the window
+
+test "the whole list of keys fits on the last line" {
+  expect screen_after(each("", money_problem)).lines().last()?.trim() == key_help
+}
+
+test "a long name is shown to its end" {
+  nephew = "relative | anak laki-laki dari saudara laki-laki"
+  screen = screen_after("", rule_table: read_table("{nephew} sekandung\n{nephew} seayah"))
+  expect screen.contains("sekandung") and screen.contains("seayah")
+}
+
+test "a long step scrolls" {
+  keys = adding("wife, daughter, son's daughter, mother, father") + "2"
+  expect not screen_after(keys, (80, 16)).contains("by rule R3")
+  expect screen_after(keys + page_down.repeat(3), (80, 16)).contains("by rule R3")
+  expect screen_after(keys + page_down + page_up, (80, 16)) == screen_after(keys, (80, 16))
+}
+
+test "all of a choice's working can be read at 80 by 24, a page at a time" {
+  names = each(
+    "wife, father, mother",
+    "husband, mother, full sister, full sister, father's father",
+    "wife, daughter, mother, father's father, paternal brother, paternal sister",
+  )
+  check_paging(adding(names) + "2")
+}
+
+test "all of the money can be read at 80 by 24, even for the greatest value" {
+  names = each(
+    "son, daughter",
+    "wife, wife, father's father, father's mother, mother's mother, son, son, daughter",
+  )
+  check_paging("e999999999999999.99\r{adding(names)}6{each("", "ex\r")}")
+}
+
+test "no keys break the screen, whatever its size" (choices: List<u8>, columns: u8, rows: u8) {
+  keys = [
+    up,
+    down,
+    down,
+    left,
+    right,
+    page_down,
+    "+",
+    "+",
+    "+",
+    "-",
+    "n",
+    "t",
+    "e",
+    "6",
+    "\r",
+    "e7\r",
+  ]
+  var app = App.new(sample), session = ui.Session.new((columns % 100, rows % 30))
+  for choice in choices.first_items(40) { session.send_keys(keys[choice % keys.size]) }
+  _ = render(edit session, edit app)
+  expect app.lesson.family.sum(member => member.count) == app.tallies.sum(tally => tally.count)
 }
