@@ -27,19 +27,21 @@ pub fn without_invisible_marks(line: Str) -> Text {
   kept
 }
 
-// Persian has joiners inside words, and Malayalam's older encoding ends words with one.
 fn is_kept_joiner(before: [Char], c: Char, after: [Char]) -> Bool {
-  if c == zero_width_non_joiner { return is_inside_word(before, after) }
-  c == zero_width_joiner and (is_inside_word(before, after) or is_at_end_of_word(before, after))
+  is_joiner = c == zero_width_joiner or c == zero_width_non_joiner
+  if not (is_joiner and is_joinable(before.last())) { return false }
+
+  // Either joiner is kept inside a word, as Persian needs.
+  if is_joinable(after.first()) { return true }
+
+  // Only this one is kept at the end of a word, as Malayalam's older encoding needs.
+  c == zero_width_joiner and not continues_word(after) and ends_in_non_ascii_letter(before)
 }
 
-fn is_inside_word(before: [Char], after: [Char]) -> Bool {
-  is_joinable(before.last()) and is_joinable(after.first())
-}
-
-// In this order, a long run of joiners or marks isn't searched again for each joiner in it.
-fn is_at_end_of_word(before: [Char], after: [Char]) -> Bool {
-  is_joinable(before.last()) and not continues_word(after) and ends_in_joinable_letter(before)
+// A joiner can only join a visible part of a word, and never one that's in ASCII.
+fn is_joinable(neighbor: Char?) -> Bool {
+  c = neighbor else return false
+  not (is_ascii(c) or c.is_space() or unicode.is_punctuation_or_symbol(c)) and is_visible(c)
 }
 
 // An invisible character doesn't end a word.
@@ -49,20 +51,15 @@ fn continues_word(chars: [Char]) -> Bool {
 }
 
 // The letter may have marks after it.
-fn ends_in_joinable_letter(chars: [Char]) -> Bool {
+fn ends_in_non_ascii_letter(chars: [Char]) -> Bool {
   last = chars.last_where(c => is_visible(c) and not is_combining_mark(c)) else return false
-  unicode.is_letter(last) and is_joinable(last)
-}
-
-// A joiner can only join a visible part of a word, and never one that's in ASCII.
-fn is_joinable(neighbor: Char?) -> Bool {
-  c = neighbor else return false
-  is_ascii = c.utf8_size() == 1
-  not (is_ascii or c.is_space() or unicode.is_punctuation_or_symbol(c)) and is_visible(c)
+  unicode.is_letter(last) and not is_ascii(last)
 }
 
 // A control character is visible, since the screen shows it as "?".
 fn is_visible(c: Char) -> Bool { not unicode.is_default_ignorable(c) }
+
+fn is_ascii(c: Char) -> Bool { Int(c) <= 0x7f }
 
 fn is_combining_mark(c: Char) -> Bool {
   unicode.category(c) is :nonspacing_mark | :spacing_mark | :enclosing_mark
