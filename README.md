@@ -1,22 +1,43 @@
 # Inheritance Shares Worked Through
 
-A full-screen terminal program for classroom problems in Islamic inheritance. The teacher writes the rules of their school in a table, and the student invents a family. The program works through six steps, and cites the teacher's rules as it goes:
+This is a full-screen terminal program for teaching how an estate is divided in Islamic inheritance. The teacher writes the rules of their school in a table, and the student invents a family. The program works the problem in six steps, as a student would on paper, and cites the teacher's rules as it goes:
 
-1. **Exclusions:** who is excluded.
-2. **Fractions:** who takes a fraction, and who takes the remainder. This is also where the rest is found, and the best of several shares is chosen.
-3. **Base:** the common denominator.
-4. **Adjustment:** what happens to a total above or below one.
-5. **Whole parts:** enlarging the denominator until everyone's parts are whole.
-6. **Shares:** what each person gets, in money too if you've entered the estate's value.
+1. **Exclusions.** It finds who is excluded.
+2. **Fractions.** It finds who takes a fraction, and who takes the remainder. If a rule offers an heir the best of several shares, it makes that choice.
+3. **Base.** It puts the fractions over a common denominator.
+4. **Adjustment.** It brings a total that's above or below one to exactly one.
+5. **Whole parts.** It enlarges the denominator until everyone's parts are whole.
+6. **Shares.** It shows what each person gets, in money too if you've entered the estate's value.
 
 It has no rulings of its own. Where the table doesn't cover a case, it stops and says "Ask the teacher".
 
-## Running it
+## A first problem
+
+A man dies, and leaves a wife, a son, a daughter and a son's son. In this folder, build the program and start it with the sample table:
 
     stet build
     tmp/main tables/sample.txt
 
-The sample table is there to be copied and changed. No scholar has checked it.
+The relatives are listed on the left, with `husband` selected, and step 1 is on the right.
+
+1. Press ↓ and then `+` to add the wife.
+2. Press ↓ and then `+` to add the son.
+3. Press ↓ and then `+` to add the daughter.
+4. Press ↓ and then `+` to add the son's son. Step 1 now says `son's son: excluded by rule E1`, and quotes that rule.
+5. Press → five times, and read each step as you pass it.
+
+Step 6 shows the shares:
+
+    wife: 1/8, or 3 parts of 24
+    son: 7/12, or 14 parts of 24
+    daughter: 7/24, or 7 parts of 24
+    Total: 3 + 14 + 7 = 24 parts, the whole estate
+
+Press `n` to start another family, or `q` to quit.
+
+No scholar has checked the sample table. Before you teach from it, copy it and change it to your school's rules, as "Writing a table" explains. Then start the program with your copy's name in place of `tables/sample.txt`.
+
+## The keys
 
 | Key | What it does |
 |-|-|
@@ -35,16 +56,16 @@ When you add or remove a relative, each step that changed gets a `*`. Inside it,
 
 Press `e` at any step, type the estate's value and press Enter. A value is digits, with an optional point and one or two decimals, from 0.01 to 999999999999999.99. Backspace corrects, Esc cancels, and Enter with nothing typed clears the value. It stays as you add and remove relatives, and setting or clearing it removes any marks.
 
-For a wife, a father and a mother, and `1200`, step 6 says:
+At step 6 of the first problem, press `e`, type `1200` and press Enter. The step now says:
 
-    wife: 1/4, or 1 part of 4; gets 300.00
-      1200.00 × 1/4 = 300.00
-    mother: 1/4, or 1 part of 4; gets 300.00
-      1200.00 × 1/4 = 300.00
-    father: 1/2, or 2 parts of 4; gets 600.00
-      1200.00 × 1/2 = 600.00
-    Total: 1 + 1 + 2 = 4 parts, the whole estate; in
-    money, 300.00 + 300.00 + 600.00 = 1200.00
+    wife: 1/8, or 3 parts of 24; gets 150.00
+      1200.00 × 1/8 = 150.00
+    son: 7/12, or 14 parts of 24; gets 700.00
+      1200.00 × 7/12 = 700.00
+    daughter: 7/24, or 7 parts of 24; gets 350.00
+      1200.00 × 7/24 = 350.00
+    Total: 3 + 14 + 7 = 24 parts, the whole estate; in
+    money, 150.00 + 700.00 + 350.00 = 1200.00
 
 The smallest coin is 0.01. An amount that isn't a whole number of coins is rounded down, and says so. No rule says who takes what that leaves, so it's listed as left over, for the teacher to decide. For three sons and `100`, the total is `3 × 33.33 + 0.01 left over = 100.00`.
 
@@ -107,7 +128,7 @@ The sample table gives the mother a third of the rest (F15), and a grandfather w
 
 ## What's proved
 
-These hold for any table that has been read, and any family. The proofs cover the numbers that are worked out. That the screen shows those same numbers is only tested.
+The command `stet prove` proves the statements below for any table that has been read, and any family. They show that the program follows your table, and not that your table is right. They cover the numbers that are worked out, and only tests check that the screen shows those same numbers.
 
 - **The whole estate.** A completed division adds up to exactly the whole estate, and its denominator is large enough for everyone to have whole parts. Fractions and parts are never rounded.
 - **Fractions and the remainder.** Each rule that fits the family and gives an heir something is followed, and rules that come to the same thing count once. A fraction, of the estate or of the rest, is exactly what its rule gives, unless an adjustment names those who hold it. The remainder is what the fractions leave.
@@ -117,22 +138,22 @@ These hold for any table that has been read, and any family. The proofs cover th
 - **Adjustments.** Every adjustment comes from a rule that fits the family. Only a total above one is reduced, and only a total below one is increased or has a surplus. Those whom the rule names keep their proportions to each other. Nobody gains by a reduction, loses by an increase, or has a fraction cut to nothing.
 - **Referrals.** A case is referred, with no shares, if there's no heir, a `refer` rule applies, two rules disagree, two kinds of heir have a choice, a choice lists a remainder that no rule gives that heir, an heir is given nothing by any rule, no rule adjusts a total that needs it, or the adjustment names only some who share a fraction or leaves them nothing. No other case is referred, and the reason that's found is true.
 - **Money.** For any value, a person's amount is their fraction of it, rounded down to a whole coin, so equal fractions get equal money. The amounts and what's left over add up to exactly the value. What's left over is never negative, and is less than a coin a person. Entering a value leaves the family, the fractions and the parts as they were.
-- **What a step says.** Each exclusion and adjustment is written out with its own rule's label, WHO and RULING. A referral is written at its step, and later steps say only that they weren't reached. When money is added to a share's line, it's that share's own amount, and the rest of the line stays the same.
+- **What a step says.** Each exclusion and adjustment is written out with its own rule's label, WHO and RULING. A referral is written at its step, and later steps say only that they weren't reached. With a value, a share's line begins with all that it says without one. Unless the share is nothing, it ends with that share's own amount.
 - **Changes.** When two families are compared, a step is marked exactly when it has gained or lost a finding. From the step of a referral onward, only a gained finding counts.
 
-### Where the proofs stop
+## What's only tested
 
-They say that an answer is right if one is given. That the working never stops with an internal error is only tested. Putting a fraction in its lowest terms is checked on every call, and would stop with an error rather than round.
+The proofs say that an answer is right if one is given. Only tests check that the working never stops with an internal error. Putting a fraction in its lowest terms is checked on every call, and would stop with an error rather than round.
 
-These are only tested too:
+The following are tried on examples, and aren't proved:
 
-- Reading a table, including where its lines end, that a line starting with `#` or `//` gives no ruling, which joiners are kept, and that `2/4` and `1/2` are the same ruling.
-- The small checks that the proofs share with the code, such as whether a rule names someone, whether an adjustment passes over a fraction that came to nothing, and whether two findings are the same.
-- That the base and the multiplier are the least that would do, and that the first of several rules is the one cited.
-- That the order of the rules doesn't affect the shares.
-- The sample table, and that a table with no fraction of the rest and no choice is worked as it was before those rulings existed.
-- Reading a value, the prompt, and that step 6 uses the value that was entered. That with no value, the working is as it was before.
-- What the steps say, beyond "What a step says" above. That includes all of the written arithmetic, the reason given for a referral, and the fractions, parts, left-over coins and total that step 6 writes.
-- That the keys build the family, that each edit is compared with the family before it, and that the screen draws every finding, mark and reason.
+- A table is read correctly. That includes where its lines end, and which joiners (invisible characters that shape a word) are kept. A line that starts with `#` or `//` gives no ruling, and `2/4` and `1/2` are the same ruling.
+- The small checks that the proofs share with the code are right. They decide such things as whether a rule names someone, whether an adjustment passes over a fraction that came to nothing, and whether two findings are the same.
+- The base and the multiplier are the least that would do, and the first of several rules is the one cited.
+- The order of the rules doesn't affect the shares.
+- The sample table gives the textbooks' answers, and refers only the cases that it means to.
+- The prompt reads a value correctly, and step 6 uses the value that was entered. A value adds to step 6, and changes nothing else that the steps say.
+- The steps are worded correctly, beyond "What a step says" above. That includes all of the written arithmetic, the reason given for a referral, and the fractions, parts, left-over coins and total that step 6 writes.
+- The keys build the family, each edit is compared with the family before it, and the screen draws every finding, mark and reason.
 
-Shares and referrals are compared with textbook problems, and with a separate model on 20,000 random tables, which reach every kind of referral. The marks and the screen are checked on random families.
+Shares and referrals are compared with textbook problems, and with a separate model on 20,000 random tables, which reach every kind of referral. The marks and the screen are checked on random families. The command `stet test --scripts` runs all of the tests.

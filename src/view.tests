@@ -114,6 +114,29 @@ test "a referral is announced at every step" {
   expect screen_after("+{each(1..=6)}").contains("Ask the teacher: see step 4.")
 }
 
+test "README.md's first problem runs as shown, and then with money" {
+  family = "{down}+".repeat(4)
+  expect step_text(family).contains("son's son: excluded by rule E1 Rule E1:")
+
+  solved = family + right.repeat(5)
+  expect step_lines(screen_after(solved)) == [
+    "wife: 1/8, or 3 parts of 24",
+    "son: 7/12, or 14 parts of 24",
+    "daughter: 7/24, or 7 parts of 24",
+    "Total: 3 + 14 + 7 = 24 parts, the whole estate",
+  ]
+  expect step_lines(screen_after("{solved}e1200\r")) == [
+    "wife: 1/8, or 3 parts of 24; gets 150.00",
+    "1200.00 × 1/8 = 150.00",
+    "son: 7/12, or 14 parts of 24; gets 700.00",
+    "1200.00 × 7/12 = 700.00",
+    "daughter: 7/24, or 7 parts of 24; gets 350.00",
+    "1200.00 × 7/24 = 350.00",
+    "Total: 3 + 14 + 7 = 24 parts, the whole estate; in",
+    "money, 150.00 + 700.00 + 350.00 = 1200.00",
+  ]
+}
+
 test "both of two rules that disagree are quoted" {
   rule_table = read_table("relative | a\nX | a | 1/2 | always\nY | a | 1/3 | always")
   expect step_lines(screen_after("+2", rule_table: rule_table)) == [
