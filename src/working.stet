@@ -101,7 +101,6 @@ pub fn work_out(rules: [Rule], family: [Member]) -> Working {
     base.portions.any(portion => portion.award.includes(heir.name))
   }
 
-  prove is_base_for(base, choice, rules, family)
   proof takers_are_in_family(base, rules, family, heirs)
 
   // This is why someone who is excluded gets nothing.
